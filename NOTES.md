@@ -1,0 +1,22 @@
+# Notes
+
+## Open questions
+- **Two arms may already be touching when the power returns.** If both rough ranges reach into the
+  same collision, no sweep of either arm is clear, even one that leads away. Neither is moved, and
+  both need a hand.
+- **Does a stalled motor know how far it got?** We assume not, since a stalling motor loses steps.
+  Its range stays the whole sweep of the move that stalled, and it isn't tried again.
+- **Is an arm that stops answering "stalled"?** It's reported as needing a hand, since nobody knows
+  whether it has stopped.
+
+## Rules that must always hold
+1. My arms never hit each other: a move starts only if its whole sweep is clear of every position
+   that the neighbors might occupy.
+2. An arm is always inside the range that's kept for it. Ranges are whole motor steps, and shrink
+   only on evidence.
+3. An arm that stops answering, or stalls, blocks everything that it could have reached, for the
+   rest of the run.
+4. No arm is driven past the far end of its travel.
+5. An arm is reported in the opening pose only if it found its switch and is exactly there.
+6. Arms that can't collide move at the same time, and a neighbor that can step aside is nudged.
+7. The run always ends, and its report names every arm once.
