@@ -1,0 +1,58 @@
+const two_arms = """
+  # A comment, and then a blank line.
+
+  arm heron travel 900 near 200..350 pose 600
+  arm wren  travel 500 near 40       pose 0    # Another comment.
+
+  """
+
+// What's wrong with a fifth line after `two_arms`.
+fn mistake_in(line: Str) -> Text {
+  _ = parse(two_arms + line) catch e {
+    expect e.number == 5
+    return e.message
+  }
+
+  "nothing"
+}
+
+test "arms and collisions are read" {
+  sculpture = parse(two_arms + "collide wren 0..120 with heron 400..500\r\n").sculpture
+  expect sculpture.arms == [
+    Arm { name: "heron", travel: 900, rough_range: Span { low: 200, high: 350 }, pose: 600 },
+    Arm { name: "wren", travel: 500, rough_range: Span.at(40), pose: 0 },
+  ]
+  expect sculpture.collisions == [
+    Collision {
+      first: Zone { arm: 1, span: Span { low: 0, high: 120 } },
+      second: Zone { arm: 0, span: Span { low: 400, high: 500 } },
+    },
+  ]
+}
+
+test "a line that isn't understood is refused" {
+  expect mistake_in("colide wren 1 with heron 1") == "a line has to start with arm or collide"
+  expect mistake_in("arm kite travel 9")
+    == "expected: arm NAME travel STEPS near LOW..HIGH pose STEPS"
+  expect mistake_in("collide wren 1 with heron 1 2")
+    == "expected: collide NAME LOW..HIGH with NAME LOW..HIGH"
+}
+
+test "positions are whole steps" {
+  bad = each("-1", "1.5", "4294967296", "99999999999999999999", "ten")
+  expect mistake_in("arm kite travel {bad} near 0 pose 0")
+    == "expected a whole number of steps from 0 to 4294967295, but found \"{bad}\""
+}
+
+test mistake_in {
+  "arm kite travel 9 near 0..9 pose 9"    => "nothing"
+  "arm kite travel 9 near 0..10 pose 9"   => "0..10 goes past the end of kite's travel, at 9"
+  "arm kite travel 9 near 0..9 pose 10"   => "10 goes past the end of kite's travel, at 9"
+  "arm kite travel 9 near 5..4 pose 9"    => "5..4 has its high end first"
+  "arm wren travel 9 near 0 pose 0"       => "there's already an arm named wren"
+  "arm \u{1b}[2J travel 9 near 0 pose 0"  => "the name can't be printed"
+  "collide wren 1 with kite 1"            => "no earlier line has an arm named kite"
+  "collide wren 1 with wren 2"            => "wren can't collide with itself"
+  "collide heron 1 with wren 501"         => "501 goes past the end of wren's travel, at 500"
+  "collide wren 0..9 with heron 600..700" => "wren and heron would collide in the opening pose"
+}

@@ -1,0 +1,23 @@
+// What the sculptor knows about the sculpture. None of it changes during a run.
+import ./span { Position, Span }
+
+// An arm's place in the sculpture's list.
+pub type ArmId = Size
+
+pub data Arm {
+  name: Text,
+  travel: Position,   // The far end. The switch is at 0.
+  rough_range: Span,  // Where the arm might be after the power cut.
+  pose: Position,     // Its part of the opening pose.
+} where rough_range.high <= travel and pose <= travel
+
+// A stretch of one arm's travel.
+pub data Zone { arm: ArmId, span: Span }
+
+// Two arms collide whenever both are inside their zones.
+pub data Collision { first: Zone, second: Zone } where first.arm != second.arm
+
+pub data Sculpture { arms: List<Arm>, collisions: List<Collision> }
+  where every collision in collisions {
+    collision.first.arm < arms.size and collision.second.arm < arms.size
+  }
