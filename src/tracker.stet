@@ -1,0 +1,198 @@
+// Keeps the range of positions that each arm might occupy, and decides whether a move may start.
+//
+// A move widens its arm's range to the whole sweep before it starts, and only the motor's reply can
+// shrink that again. So an arm that never replies needs no special handling to stay in the way.
+import ./sculpture { Arm, ArmId, Collision, Sculpture, Zone }
+import ./span { Span, max_position }
+
+// How far a motor is asked to turn. A negative number is toward the switch.
+pub type Steps = Int where it != 0 and -max_position <= it <= max_position
+
+// How a move ended.
+pub type Reply =
+  | finished    // The motor took every step.
+  | hit_switch  // It stopped because its switch closed.
+  | stalled     // It stopped somewhere along the way.
+  | no_answer
+
+// Why an arm is never moved again.
+pub type Fault =
+  | stalled
+  | silent
+  | lost  // Its reply can't be true of any position in its range.
+
+pub type State = resting | moving(from: Span, steps: Steps) | faulty(Fault)
+
+// What's known about one arm. It's homed once it has found its switch.
+pub data Track { range: Span, is_homed: Bool = false, state: State = :resting }
+
+pub type Tracker { pub readonly sculpture: Sculpture, pub readonly tracks: List<Track> }
+  claim @tracks.size == @sculpture.arms.size
+
+  // Every range is within its arm's travel.
+  claim every arm, track in @tracks { track.range.high <= @sculpture.arms[arm].travel }
+
+  // The range of an arm that's moving is its whole sweep.
+  claim every track in @tracks {
+    if track.state is :moving(from, steps) { is_sweep(track.range, from, steps) }
+  }
+
+  // If two arms might be touching, no move brought them there: both are still as the power cut left
+  // them. The exception is a lost arm, whose range turned out to be wrong.
+  claim every collision in @sculpture.collisions {
+    first = collision.first.arm
+    second = collision.second.arm
+    if might_be_in(@tracks, collision.first) and might_be_in(@tracks, collision.second) {
+      (is_as_found(@tracks[first], @sculpture.arms[first])
+          and is_as_found(@tracks[second], @sculpture.arms[second]))
+        or @tracks[first].state == :faulty(:lost)
+        or @tracks[second].state == :faulty(:lost)
+    }
+  }
+
+pub fn Tracker.new(take sculpture: Sculpture) -> Tracker {
+  claim every arm, track in result.tracks { is_as_found(track, result.sculpture.arms[arm]) }
+
+  tracks = sculpture.arms.map(arm => Track { range: arm.rough_range })
+  Tracker { sculpture, tracks }
+}
+
+// Reserves the sweep of a move, and returns false if the move mustn't start.
+pub fn Tracker.start(edit self, arm: ArmId, steps: Steps) -> Bool {
+  require arm < @tracks.size
+  claim result == may_start(old self, arm, steps)
+  claim if result {
+    @tracks[arm].state == :moving((old @tracks)[arm].range, steps)
+  }
+
+  claim if not result { @tracks == old @tracks }
+  claim only_changed(old self, self, arm)
+
+  from = @tracks[arm].range
+  far_end = max(from.high, from.high + steps)
+  if @tracks[arm].state is not :resting or far_end > @sculpture.arms[arm].travel { return false }
+
+  sweep = Span { low: max(0, min(from.low, from.low + steps)), high: far_end }
+  if @sculpture.collisions.any(collision => @forbids(collision, arm, sweep)) { return false }
+
+  @tracks[arm] = Track { ..@tracks[arm], range: sweep, state: :moving(from, steps) }
+  true
+}
+
+fn Tracker.forbids(self, collision: Collision, arm: ArmId, sweep: Span) -> Bool {
+  (own, other) = if collision.first.arm == arm {
+    (collision.first, collision.second)
+  } else {
+    (collision.second, collision.first)
+  }
+
+  own.arm == arm and sweep.overlaps(own.span) and @tracks[other.arm].range.overlaps(other.span)
+}
+
+// Takes in the reply to the move that the arm is making.
+pub fn Tracker.finish(edit self, arm: ArmId, reply: Reply) {
+  require arm < @tracks.size and @tracks[arm].state is :moving(..)
+  claim only_changed(old self, self, arm)
+
+  // Wherever the arm really started and ended, it's inside its new range, and isn't taken for lost.
+  claim if (old @tracks)[arm].state is :moving(from, steps) {
+    every start in from.low..=from.high {
+      every end in 0..=max_position {
+        if can_happen(start, steps, reply, end) {
+          @tracks[arm].range.low <= end <= @tracks[arm].range.high
+            and @tracks[arm].state != :faulty(:lost)
+        }
+      }
+    }
+  }
+
+  // Without evidence, the arm goes on blocking its whole sweep, and is never moved again.
+  claim if reply is :stalled | :no_answer {
+    @tracks[arm].range == (old @tracks)[arm].range and @tracks[arm].state is :faulty(_)
+  }
+
+  // Only the switch can home an arm.
+  claim if @tracks[arm].is_homed { (old @tracks)[arm].is_homed or reply == :hit_switch }
+
+  track = @tracks[arm]
+  :moving(from, steps) = track.state else panic("the arm isn't moving")
+  @tracks[arm] = match reply {
+    :finished if from.high + steps >= 0 => Track {
+      range: Span { low: max(0, from.low + steps), high: from.high + steps },
+      is_homed: track.is_homed,
+    }
+    :hit_switch if from.low + steps <= 0 => Track { range: Span.at(0), is_homed: true }
+    :finished | :hit_switch => Track {
+      range: Span { low: 0, high: @sculpture.arms[arm].travel },
+      state: :faulty(:lost),
+    }
+    :stalled => Track { ..track, state: :faulty(:stalled) }
+    :no_answer => Track { ..track, state: :faulty(:silent) }
+  }
+}
+
+// The rest of this file defines the words that the claims use.
+
+// Whether an arm that starts at `start` can be at `position` at some time during a move.
+spec fn can_pass(start: Int, steps: Int, position: Int) -> Bool {
+  position >= 0 and (start <= position <= start + steps or start + steps <= position <= start)
+}
+
+// Whether a motor that tells the truth can give this reply, and leave its arm at `end`.
+spec fn can_happen(start: Int, steps: Int, reply: Reply, end: Int) -> Bool {
+  can_pass(start, steps, end) and match reply {
+    :finished => end == start + steps
+    :hit_switch => steps < 0 and end == 0
+    :stalled | :no_answer => true
+  }
+}
+
+spec fn sweep_low(from: Span, steps: Int) -> Int {
+  if steps > 0 { from.low } else { max(from.low + steps, 0) }
+}
+
+spec fn sweep_high(from: Span, steps: Int) -> Int {
+  if steps > 0 { from.high + steps } else { from.high }
+}
+
+spec fn is_sweep(range: Span, from: Span, steps: Int) -> Bool {
+  range.low == sweep_low(from, steps) and range.high == sweep_high(from, steps)
+}
+
+// A sweep has every position that the arm can pass, wherever in its range it really starts.
+pub proof fn sweep_leaves_nothing_out(from: Span, steps: Int, start: Int, position: Int) {
+  require from.low <= start <= from.high, can_pass(start, steps, position)
+  claim sweep_low(from, steps) <= position <= sweep_high(from, steps)
+}
+
+spec fn reaches(low: Int, high: Int, zone: Zone) -> Bool {
+  max(low, zone.span.low) <= min(high, zone.span.high)
+}
+
+spec fn might_be_in(tracks: [Track], zone: Zone) -> Bool {
+  tracks.get(zone.arm) is some(track) and reaches(track.range.low, track.range.high, zone)
+}
+
+spec fn is_as_found(track: Track, arm: Arm) -> Bool {
+  track.state == :resting and track.range == arm.rough_range and not track.is_homed
+}
+
+spec fn may_start(tracker: Tracker, arm: ArmId, steps: Int) -> Bool {
+  track = tracker.tracks.get(arm) else return false
+  low = sweep_low(track.range, steps)
+  high = sweep_high(track.range, steps)
+  track.state == :resting
+    and high <= tracker.sculpture.arms[arm].travel
+    and every collision in tracker.sculpture.collisions {
+      Collision { first, second } = collision
+      not (first.arm == arm and reaches(low, high, first) and might_be_in(tracker.tracks, second))
+        and not (second.arm == arm
+          and reaches(low, high, second)
+          and might_be_in(tracker.tracks, first))
+    }
+}
+
+spec fn only_changed(before: Tracker, after: Tracker, arm: ArmId) -> Bool {
+  after.sculpture == before.sculpture
+    and every other, track in before.tracks { other == arm or after.tracks.get(other) == track }
+}

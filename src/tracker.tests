@@ -1,0 +1,77 @@
+import ./description
+
+const heron = 0
+const wren = 1
+
+fn tracker_with_wren_near(range: Str) -> Tracker {
+  text = """
+    arm heron travel 900 near 200..350 pose 600
+    arm wren  travel 500 near {range}  pose 0
+    collide heron 100..150 with wren 300..400
+    """
+  Tracker.new(description.parse(text).sculpture)
+}
+
+fn Tracker.range(self, arm: ArmId) -> Text { "{@tracks[arm].range}" }
+
+test "a sweep may come within one step of a neighbor that might be in the way" {
+  var tracker = tracker_with_wren_near(each("250..300", "400..450", "0..500"))
+  expect not tracker.start(heron, -50)
+  expect not tracker.start(heron, -400)  // This would end beyond the zone, but has to cross it.
+  expect tracker.start(heron, -49)
+  expect tracker.range(heron) == "151..350"
+}
+
+test "a moving arm blocks its whole sweep until it replies" {
+  var tracker = tracker_with_wren_near("450..460")
+  expect tracker.start(wren, -200)
+  expect not tracker.start(heron, -100) and not tracker.start(wren, 1)
+
+  tracker.finish(wren, :finished)
+  expect tracker.range(wren) == "250..260"
+  expect tracker.start(heron, -100)
+}
+
+test "an arm that stalls or stops answering blocks its whole sweep for good" {
+  var tracker = tracker_with_wren_near("450..460")
+  expect tracker.start(wren, -200)
+  tracker.finish(wren, each(Reply.stalled, :no_answer))
+  expect tracker.range(wren) == "250..460"
+  expect not tracker.start(heron, -100) and not tracker.start(wren, 1)
+}
+
+test "arms that might already be touching can't move, even apart" {
+  var tracker = Tracker.new(
+    description.parse("""
+      arm heron travel 9 near 4..5 pose 0
+      arm wren  travel 9 near 4..5 pose 0
+      collide heron 5..9 with wren 5..9
+      """).sculpture
+  )
+  expect not tracker.start(each(heron, wren), each(-1, 1))
+}
+
+test "an arm isn't sent where it might pass the end of its travel" {
+  var tracker = tracker_with_wren_near("0")
+  expect not tracker.start(heron, 551)
+  expect tracker.start(heron, 550)
+}
+
+test "only the switch homes an arm" {
+  var tracker = tracker_with_wren_near("0")
+  expect tracker.start(heron, -350)
+  tracker.finish(heron, :finished)
+  expect tracker.tracks[heron] == Track { range: Span.at(0), is_homed: false }
+
+  expect tracker.start(heron, -1)
+  tracker.finish(heron, :hit_switch)
+  expect tracker.tracks[heron] == Track { range: Span.at(0), is_homed: true }
+}
+
+test "after an impossible reply, an arm might be anywhere" {
+  var tracker = tracker_with_wren_near("0")
+  (steps, reply) = each((-199, Reply.hit_switch), (1, :hit_switch), (-351, :finished))
+  expect tracker.start(heron, steps)
+  tracker.finish(heron, reply)
+  expect tracker.range(heron) == "0..900" and tracker.tracks[heron].state == :faulty(:lost)
+}
