@@ -21,3 +21,18 @@ pub data Sculpture { arms: List<Arm>, collisions: List<Collision> }
   where every collision in collisions {
     collision.first.arm < arms.size and collision.second.arm < arms.size
   }
+
+// A collision as one of its arms sees it.
+pub data Hazard { own: Span, neighbor: Zone }
+
+// Returns each arm's hazards, in the order of the arms.
+pub fn Sculpture.hazards(self) -> List<List<Hazard>> {
+  var hazards = List.filled(@arms.size, List<Hazard>())
+  for collision in @collisions {
+    Collision { first, second } = collision
+    hazards[first.arm].push(Hazard { own: first.span, neighbor: second })
+    hazards[second.arm].push(Hazard { own: second.span, neighbor: first })
+  }
+
+  hazards
+}

@@ -20,6 +20,11 @@ pub fn Span.has(self, position: Int) -> Bool { @low <= position <= @high }
 
 pub fn Span.overlaps(self, other: Span) -> Bool { @low <= other.high and other.low <= @high }
 
+// The smallest span that covers both.
+pub fn Span.joined_with(self, other: Span) -> Span {
+  Span { low: min(@low, other.low), high: max(@high, other.high) }
+}
+
 test "spans that share just an end overlap" {
   span = Span { low: 3, high: 5 }
   expect span.overlaps(Span.at(3)) and span.overlaps(Span { low: 5, high: 9 })

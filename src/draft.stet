@@ -1,0 +1,65 @@
+// A plan while it's being made: the legs so far, and where they would leave each arm.
+import ./sculpture { ArmId, Hazard, Sculpture }
+import ./span { Position, Span }
+import ./tracker { Tracker }
+
+// Where an arm would be at some point in a plan.
+pub data Place { range: Span, is_homed: Bool }
+
+// A target is where the low end of the arm's range should go, except that 0 means "find the
+// switch". An arm that might reach 0 has that whole sweep clear, so it may as well be homed.
+pub fn Place.sent_to(self, target: Position) -> Place {
+  if target == 0 { return Place { range: Span.at(0), is_homed: true } }
+  Place { ..self, range: Span { low: target, high: target + @range.high - @range.low } }
+}
+
+pub fn Place.is_at(self, target: Position) -> Bool { self == @sent_to(target) }
+
+pub fn Place.sweep_to(self, target: Position) -> Span { @range.joined_with(@sent_to(target).range) }
+
+// One arm's journey in one direction.
+pub data Leg { arm: ArmId, from: Place, target: Position }
+
+pub fn Leg.sweep(self) -> Span { @from.sweep_to(@target) }
+
+pub type Draft {
+  pub readonly sculpture: Sculpture,
+  pub readonly hazards: List<List<Hazard>>,
+  pub readonly is_movable: List<Bool>,
+  pub readonly places: List<Place>,
+  pub readonly legs: List<Leg> = [],
+}
+
+// Starts from where the arms are now. None of them may be moving.
+pub fn Draft.new(tracker: Tracker) -> Draft {
+  require tracker.tracks.all(track => track.state is not :moving(..))
+
+  Draft {
+    sculpture: tracker.sculpture,
+    hazards: tracker.sculpture.hazards(),
+    is_movable: tracker.tracks.map(track => track.state is :resting),
+    places: tracker.tracks.map(track => Place { range: track.range, is_homed: track.is_homed }),
+  }
+}
+
+// Whether the neighbor might be hit by an arm that makes this sweep.
+fn Draft.is_hit(self, hazard: Hazard, sweep: Span) -> Bool {
+  neighbor = hazard.neighbor
+  sweep.overlaps(hazard.own) and @places[neighbor.arm].range.overlaps(neighbor.span)
+}
+
+pub fn Draft.is_clear(self, arm: ArmId, target: Position) -> Bool {
+  sweep = @places[arm].sweep_to(target)
+  not @hazards[arm].any(hazard => @is_hit(hazard, sweep))
+}
+
+// Adds a leg if the way is clear, and returns whether the arm is now at its target.
+pub fn Draft.try_send(edit self, arm: ArmId, target: Position) -> Bool {
+  from = @places[arm]
+  if from.is_at(target) { return true }
+  if not (@is_movable[arm] and @is_clear(arm, target)) { return false }
+
+  @legs.push(Leg { arm, from, target })
+  @places[arm] = from.sent_to(target)
+  true
+}
