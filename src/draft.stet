@@ -1,10 +1,12 @@
 // A plan while it's being made: the legs so far, and where they would leave each arm.
 import ./sculpture { ArmId, Hazard, Sculpture }
 import ./span { Position, Span }
-import ./tracker { Tracker }
+import ./tracker { Track, Tracker }
 
 // Where an arm would be at some point in a plan.
 pub data Place { range: Span, is_homed: Bool }
+
+pub fn Place.of(track: Track) -> Place { Place { range: track.range, is_homed: track.is_homed } }
 
 // A target is where the low end of the arm's range should go, except that 0 means "find the
 // switch". An arm that might reach 0 has that whole sweep clear, so it may as well be homed.
@@ -20,7 +22,7 @@ pub fn Place.sweep_to(self, target: Position) -> Span { @range.joined_with(@sent
 // One arm's journey in one direction.
 pub data Leg { arm: ArmId, from: Place, target: Position }
 
-pub fn Leg.sweep(self) -> Span { @from.sweep_to(@target) }
+pub fn Leg.end(self) -> Place { @from.sent_to(@target) }
 
 pub type Draft {
   pub readonly sculpture: Sculpture,
@@ -38,7 +40,7 @@ pub fn Draft.new(tracker: Tracker) -> Draft {
     sculpture: tracker.sculpture,
     hazards: tracker.sculpture.hazards(),
     is_movable: tracker.tracks.map(track => track.state is :resting),
-    places: tracker.tracks.map(track => Place { range: track.range, is_homed: track.is_homed }),
+    places: tracker.tracks.map(track => Place.of(track)),
   }
 }
 

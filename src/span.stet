@@ -25,6 +25,11 @@ pub fn Span.joined_with(self, other: Span) -> Span {
   Span { low: min(@low, other.low), high: max(@high, other.high) }
 }
 
+// Everywhere that an arm in this span might go if it takes these steps. It can't pass its switch.
+pub fn Span.swept_by(self, steps: Int) -> Span {
+  Span { low: max(@low + min(steps, 0), 0), high: @high + max(steps, 0) }
+}
+
 test "spans that share just an end overlap" {
   span = Span { low: 3, high: 5 }
   expect span.overlaps(Span.at(3)) and span.overlaps(Span { low: 5, high: 9 })

@@ -69,10 +69,10 @@ pub fn Tracker.start(edit self, arm: ArmId, steps: Steps) -> Bool {
   claim only_changed(old self, self, arm)
 
   from = @tracks[arm].range
-  far_end = max(from.high, from.high + steps)
-  if @tracks[arm].state is not :resting or far_end > @sculpture.arms[arm].travel { return false }
+  if @tracks[arm].state is not :resting { return false }
+  if from.high + steps > @sculpture.arms[arm].travel { return false }
 
-  sweep = Span { low: max(0, min(from.low, from.low + steps)), high: far_end }
+  sweep = from.swept_by(steps)
   if @sculpture.collisions.any(collision => @forbids(collision, arm, sweep)) { return false }
 
   @tracks[arm] = Track { ..@tracks[arm], range: sweep, state: :moving(from, steps) }

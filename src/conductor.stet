@@ -1,0 +1,107 @@
+// Hands out the plan's legs as short moves, to as many arms at once as it can.
+//
+// A leg needn't wait for all of the legs before it, but only for those whose sweeps could meet its
+// own. Moves are short so that an arm frees the space behind it as it goes, and so that one that
+// stops answering blocks as little as possible.
+import ./draft { Leg, Place }
+import ./planner
+import ./sculpture { ArmId, Hazard, Sculpture }
+import ./span { Span, max_position }
+import ./tracker { Reply, Steps, Tracker }
+
+// The most steps in one move.
+pub type Stride = Int where 1 <= it <= max_position
+
+// What an arm should do next.
+pub type Cue = go(Steps) | wait | done
+
+// A leg, and its position in the plan.
+data Booking { turn: Size, leg: Leg }
+
+pub type Conductor {
+  pub readonly tracker: Tracker,
+  hazards: List<List<Hazard>>,
+  stride: Stride,
+  bookings: List<Deque<Booking>> = [],  // Each arm's unfinished legs.
+  legs_left: Size = 0,
+  moves_under_way: Size = 0,
+  is_plan_spoiled: Bool = false,
+}
+
+pub fn Conductor.new(take sculpture: Sculpture, stride: Stride) -> Conductor {
+  hazards = sculpture.hazards()
+  var conductor = Conductor { tracker: Tracker.new(sculpture), hazards, stride }
+  conductor.make_plan()
+  conductor
+}
+
+// If this returns a move, the arm has to make it and pass the reply to `finish`.
+pub fn Conductor.next_cue(edit self, arm: ArmId) -> Cue {
+  // Every move that's handed out is one that the tracker allowed.
+  claim if result is :go(steps) { Tracker.start(arm: arm, steps: steps) returned true }
+
+  if @legs_left == 0 { return :done }
+  if @is_plan_spoiled { return :wait }
+
+  booking = @bookings[arm].first() else return :wait
+  steps = next_steps(@place(arm), booking.leg, @stride)
+  if @must_give_way(booking, steps) { return :wait }
+  if not @tracker.start(arm, steps) { panic("the plan has a move that isn't clear") }
+
+  @moves_under_way += 1
+  :go(steps)
+}
+
+pub fn Conductor.finish(edit self, arm: ArmId, reply: Reply) {
+  @tracker.finish(arm, reply)
+  @moves_under_way -= 1
+  if @tracker.tracks[arm].state is :faulty(_) {
+    @is_plan_spoiled = true
+  } else if @place(arm).is_at(@bookings[arm][0].leg.target) {
+    _ = @bookings[arm].pop_front()
+    @legs_left -= 1
+  }
+
+  // Waiting for the other moves to end means that a plan always starts from arms at rest. An arm
+  // has only one fault, so there's at most one new plan for each.
+  if @is_plan_spoiled and @moves_under_way == 0 { @make_plan() }
+}
+
+fn Conductor.make_plan(edit self) {
+  legs = planner.plan(@tracker)
+  @bookings = List.filled(@hazards.size, Deque<Booking>())
+  for turn, leg in legs { @bookings[leg.arm].push_back(Booking { turn, leg }) }
+  @legs_left = legs.size
+  @is_plan_spoiled = false
+}
+
+fn Conductor.place(self, arm: ArmId) -> Place { Place.of(@tracker.tracks[arm]) }
+
+fn next_steps(place: Place, leg: Leg, stride: Stride) -> Steps {
+  // The one extra step lets an arm that's already resting on its switch press it.
+  if leg.target == 0 and not place.is_homed { return -min(place.range.high + 1, stride) }
+
+  (leg.target - place.range.low).clamp(-stride, stride)
+}
+
+// Whether these steps could meet what's left of a neighbor's earlier leg. The plan's earliest leg
+// never has to give way, so the arms can't all be waiting for each other.
+fn Conductor.must_give_way(self, booking: Booking, steps: Steps) -> Bool {
+  arm = booking.leg.arm
+  sweep = @place(arm).range.swept_by(steps)
+  @hazards[arm].any(hazard => {
+    sweep.overlaps(hazard.own)
+      and @sweep_before(hazard.neighbor.arm, booking.turn).overlaps(hazard.neighbor.span)
+  })
+}
+
+// Everywhere that the arm might be from now until it has finished its legs before this turn.
+fn Conductor.sweep_before(self, arm: ArmId, turn: Size) -> Span {
+  var sweep = @place(arm).range
+  for booking in @bookings[arm] {
+    if booking.turn > turn { break }
+    sweep = sweep.joined_with(booking.leg.end().range)
+  }
+
+  sweep
+}

@@ -1,0 +1,117 @@
+import random { Rng }
+import ./description
+import ./samples
+
+fn conductor_for(text: Str, stride: Stride) -> Conductor {
+  Conductor.new(description.parse(text).sculpture, stride)
+}
+
+const crossing = """
+  arm a travel 99 near 50..55 pose 0
+  arm b travel 99 near 50..55 pose 0
+  collide a 30..39 with b 30..39
+  """
+
+test "neighbors move together until one has to give way, and it follows as soon as it can" {
+  var conductor = conductor_for(crossing, stride: 10)
+  expect conductor.next_cue(0) == :go(-10) and conductor.next_cue(1) == :go(-10)
+  conductor.finish(0, :finished)
+  conductor.finish(1, :finished)
+
+  // It takes two more moves for a to get from 40..45 to 20..25.
+  for _ in 0..2 {
+    expect conductor.next_cue(1) == :wait and conductor.next_cue(0) == :go(-10)
+    conductor.finish(0, :finished)
+  }
+
+  expect conductor.next_cue(1) == :go(-10) and conductor.next_cue(0) == :go(-10)
+}
+
+test "an arm that was waiting goes on if the one ahead fails short of the crossing" {
+  var conductor = conductor_for(crossing, stride: 10)
+  expect conductor.next_cue(0) == :go(-10) and conductor.next_cue(1) == :go(-10)
+  conductor.finish(0, each(Reply.stalled, :no_answer))
+  conductor.finish(1, :finished)
+  expect conductor.next_cue(0) == :wait and conductor.next_cue(1) == :go(-10)
+}
+
+test "an arm that fails where it might be in the crossing keeps the other out" {
+  var conductor = conductor_for(crossing, stride: 11)
+  expect conductor.next_cue(0) == :go(-11)
+  conductor.finish(0, each(Reply.stalled, :no_answer))
+  expect conductor.next_cue(1) == :done
+}
+
+// A real arm, for the test below. One that has been given up on may still be turning.
+data RealArm { position: Int, steps_left: Int = 0, is_awaited: Bool = false }
+
+// Takes one step, and returns the reply if that ends the move.
+fn RealArm.step(edit self) -> Reply? {
+  direction = @steps_left.sign()
+  @position = max(@position + direction, 0)
+  @steps_left = if @position == 0 { 0 } else { @steps_left - direction }
+  if @position == 0 { :hit_switch } else if @steps_left == 0 { :finished } else { none }
+}
+
+fn is_touching(sculpture: Sculpture, arms: [RealArm], arm: ArmId) -> Bool {
+  sculpture.collisions.any(collision => {
+    zones = [collision.first, collision.second]
+    zones.any(zone => zone.arm == arm)
+      and zones.all(zone => zone.span.low <= arms[zone.arm].position <= zone.span.high)
+  })
+}
+
+// Runs the arms one step at a time, in a random order, and checks them after every step.
+fn rehearse(edit rng: Rng, sculpture: Sculpture, fault_chance: F64) -> Tracker {
+  var conductor = Conductor.new(sculpture, stride: 1 + rng.below(12))
+  var arms = sculpture.arms.map(arm => RealArm {
+    position: arm.rough_range.low + rng.below(arm.rough_range.high - arm.rough_range.low + 1),
+  })
+
+  for _ in 0..1_000_000 {
+    id = rng.below(arms.size)
+    edit arm = arms[id]
+    if arm.steps_left == 0 {
+      match conductor.next_cue(id) {
+        :go(steps) => arm = RealArm { ..arm, steps_left: steps, is_awaited: true }
+        :wait => {}
+        :done => return conductor.tracker
+      }
+
+      continue
+    }
+
+    var reply = arm.step()
+    if rng.chance(fault_chance) {
+      reply = if rng.chance(0.5) { :stalled } else { :no_answer }
+    }
+
+    if reply == :stalled { arm.steps_left = 0 }
+    if arm.is_awaited and reply is some(answer) {
+      arm.is_awaited = false
+      conductor.finish(id, answer)
+    }
+
+    expect arm.position <= sculpture.arms[id].travel
+    expect conductor.tracker.tracks[id].range.has(arm.position)
+    expect not is_touching(sculpture, arms, id)
+  }
+
+  panic("the run never ended")
+}
+
+test "real arms never touch or leave their ranges, whatever their order and faults" (seed: u64) {
+  var rng = random.new(seed)
+  sculpture = samples.random_sculpture(edit rng, arm_count: 1 + rng.below(7), travel: 30)
+  _ = rehearse(edit rng, sculpture, fault_chance: 0.01)
+}
+
+test "with no faults, the arms end where the plan leaves them" (seed: u64) {
+  var rng = random.new(seed)
+  sculpture = samples.random_sculpture(edit rng, arm_count: 1 + rng.below(7), travel: 30)
+  var places = sculpture.arms.map(arm => Place { range: arm.rough_range, is_homed: false })
+  for leg in planner.plan(Tracker.new(sculpture)) { places[leg.arm] = leg.end() }
+
+  tracker = rehearse(edit rng, sculpture, fault_chance: 0.0)
+  expect tracker.tracks.map(track => Place.of(track)) == places
+}
