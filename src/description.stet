@@ -2,9 +2,14 @@
 //
 // Anything that isn't understood is refused, since a skipped line could be a collision.
 import ./sculpture { Arm, ArmId, Collision, Sculpture, Zone }
+import ./simulator { Setup, Trouble }
 import ./span { Position, Span, max_position }
 
-pub data Description { sculpture: Sculpture }
+const expected_simulate =
+  "expected: simulate NAME at STEPS | stalling after STEPS | silent after STEPS | without switch"
+
+// There's a setup for each arm, which only the simulator reads.
+pub data Description { sculpture: Sculpture, setups: List<Setup> }
 
 pub data InvalidLine { number: Int, message: Text }
 
@@ -16,6 +21,7 @@ type Reader {
   arms: List<Arm> = [],
   ids: Map<Text, ArmId> = Map(),
   collisions: List<Collision> = [],
+  setups: List<Setup> = [],
 }
 
 pub fn parse(text: Str) -> Description {
@@ -27,7 +33,8 @@ pub fn parse(text: Str) -> Description {
     }
   }
 
-  Description { sculpture: Sculpture { arms: reader.arms, collisions: reader.collisions } }
+  sculpture = Sculpture { arms: reader.arms, collisions: reader.collisions }
+  Description { sculpture, setups: reader.setups }
 }
 
 fn Reader.add_line(edit self, words: [Str]) {
@@ -39,7 +46,14 @@ fn Reader.add_line(edit self, words: [Str]) {
     ["collide", first, first_span, "with", second, second_span] =>
       @add_collision(@zone(first, first_span), @zone(second, second_span))
     ["collide", ..] => refuse("expected: collide NAME LOW..HIGH with NAME LOW..HIGH")
-    else => refuse("a line has to start with arm or collide")
+    ["simulate", name, "at", position] => @set_position(name, parse_position(position))
+    ["simulate", name, "stalling", "after", steps] =>
+      @set_trouble(name, :stalls_after(parse_position(steps)))
+    ["simulate", name, "silent", "after", steps] =>
+      @set_trouble(name, :silent_after(parse_position(steps)))
+    ["simulate", name, "without", "switch"] => @set_trouble(name, :dead_switch)
+    ["simulate", ..] => refuse(expected_simulate)
+    else => refuse("a line has to start with arm, collide or simulate")
   }
 }
 
@@ -51,6 +65,7 @@ fn Reader.add_arm(edit self, name: Str, travel: Position, rough_range: Span, pos
 
   @ids[name] = @arms.size
   @arms.push(Arm { name, travel, rough_range, pose })
+  @setups.push(Setup {})
 }
 
 fn Reader.add_collision(edit self, first: Zone, second: Zone) {
@@ -62,6 +77,25 @@ fn Reader.add_collision(edit self, first: Zone, second: Zone) {
   }
 
   @collisions.push(Collision { first, second })
+}
+
+fn Reader.set_position(edit self, name: Str, position: Position) {
+  arm = @id_of(name)
+  range = @arms[arm].rough_range
+  if not range.has(position) {
+    refuse("{position} is outside {name}'s rough range, {range}")
+  }
+
+  if @setups[arm].position is not none { refuse("{name} already has a simulated position") }
+
+  @setups[arm].position = position
+}
+
+fn Reader.set_trouble(edit self, name: Str, trouble: Trouble) {
+  arm = @id_of(name)
+  if @setups[arm].trouble is not none { refuse("{name} already has a simulated fault") }
+
+  @setups[arm].trouble = trouble
 }
 
 fn Reader.zone(self, name: Str, text: Str) -> Zone {

@@ -31,11 +31,22 @@ test "arms and collisions are read" {
 }
 
 test "a line that isn't understood is refused" {
-  expect mistake_in("colide wren 1 with heron 1") == "a line has to start with arm or collide"
+  expect mistake_in("colide wren 1 with heron 1")
+    == "a line has to start with arm, collide or simulate"
   expect mistake_in("arm kite travel 9")
     == "expected: arm NAME travel STEPS near LOW..HIGH pose STEPS"
   expect mistake_in("collide wren 1 with heron 1 2")
     == "expected: collide NAME LOW..HIGH with NAME LOW..HIGH"
+}
+
+test "an arm can have one simulated position and one fault" {
+  text = two_arms + "simulate heron at 350\nsimulate heron silent after 7\n"
+  expect parse(text).setups == [Setup { position: 350, trouble: :silent_after(7) }, Setup {}]
+  expect parse(
+    text + each("simulate heron at 200", "simulate heron without switch")
+  ) fails InvalidLine { number: 7, .. }
+  expect mistake_in("simulate heron at 351") == "351 is outside heron's rough range, 200..350"
+  expect mistake_in("simulate heron stalling") == expected_simulate
 }
 
 test "positions are whole steps" {

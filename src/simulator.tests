@@ -1,0 +1,59 @@
+import sim
+import ./description
+
+// Both arms start at 50, and collide if both are at 20.
+fn machine_with(simulate_line: Str) -> Machine {
+  described = description.parse("""
+    arm a travel 99 near 0..99 pose 0
+    arm b travel 99 near 50 pose 0
+    collide a 20 with b 20
+    simulate a at 50
+    {simulate_line}
+    """)
+  var rng = random.new(1)
+  Machine.new(described.sculpture, described.setups, edit rng)
+}
+
+// Moves arm a at 10 steps a second, and lists each reply with the time that it took.
+fn replies(simulate_line: Str, moves: [Steps]) -> Text {
+  sim.set_max_delay(0ms)
+  with Rig = machine_with(simulate_line) {
+    with Motors = SimulatedMotors { speed: 10 } {
+      var lines = List<Text>()
+      for steps in moves {
+        start = Clock.monotonic()
+        reply = motors.move(0, steps, speed: 10)
+        lines.push("{reply.name} {Clock.monotonic() - start}")
+      }
+
+      lines.join(", ")
+    }
+  }
+}
+
+test "a healthy arm stops at its switch" {
+  expect replies("", [10, -59, -30, -1])
+    == "finished 1s, finished 5.9s, hit_switch 100ms, hit_switch 0s"
+}
+
+test "an arm stalls partway through a move" {
+  expect replies("simulate a stalling after 15", [10, -10]) == "finished 1s, stalled 500ms"
+}
+
+test "a silent arm is given twice the time of its move, and one more second" {
+  expect replies("simulate a silent after 15", [10, -10]) == "finished 1s, no_answer 3s"
+}
+
+test "an arm with a dead switch stalls at its hard stop" {
+  expect replies("simulate a without switch", [-50, -1]) == "finished 5s, stalled 0s"
+}
+
+test "arms whose paths cross collide, unless the first has finished" {
+  var machine = machine_with("")
+  _ = machine.begin_move(0, -40)
+  machine.arms[1].occupied = Span { low: 10, high: 50 }
+  expect machine.could_touch_neighbor(1)
+
+  machine.end_move(0)
+  expect not machine.could_touch_neighbor(1)
+}
