@@ -19,7 +19,7 @@ pub type Cue = go(Steps) | wait | done
 data Booking { turn: Size, leg: Leg }
 
 pub type Conductor {
-  pub readonly tracker: Tracker,
+  tracker: Tracker,
   hazards: List<List<Hazard>>,
   stride: Stride,
   bookings: List<Deque<Booking>> = [],  // Each arm's unfinished legs.
@@ -66,6 +66,8 @@ pub fn Conductor.finish(edit self, arm: ArmId, reply: Reply) {
   // has only one fault, so there's at most one new plan for each.
   if @is_plan_spoiled and @moves_under_way == 0 { @make_plan() }
 }
+
+pub fn Conductor.snapshot(self) -> Tracker { @tracker }
 
 fn Conductor.make_plan(edit self) {
   legs = planner.plan(@tracker)

@@ -50,16 +50,21 @@ fn Draft.is_hit(self, hazard: Hazard, sweep: Span) -> Bool {
   sweep.overlaps(hazard.own) and @places[neighbor.arm].range.overlaps(neighbor.span)
 }
 
-pub fn Draft.is_clear(self, arm: ArmId, target: Position) -> Bool {
-  sweep = @places[arm].sweep_to(target)
-  not @hazards[arm].any(hazard => @is_hit(hazard, sweep))
+// The neighbors that might be in the way of a sweep.
+pub fn Draft.blockers(self, arm: ArmId, sweep: Span) -> List<ArmId> {
+  var blockers = List<ArmId>()
+  for hazard in @hazards[arm] {
+    if @is_hit(hazard, sweep) { blockers.push_unique(hazard.neighbor.arm) }
+  }
+
+  blockers
 }
 
 // Adds a leg if the way is clear, and returns whether the arm is now at its target.
 pub fn Draft.try_send(edit self, arm: ArmId, target: Position) -> Bool {
   from = @places[arm]
   if from.is_at(target) { return true }
-  if not (@is_movable[arm] and @is_clear(arm, target)) { return false }
+  if not (@is_movable[arm] and @blockers(arm, from.sweep_to(target)).is_empty()) { return false }
 
   @legs.push(Leg { arm, from, target })
   @places[arm] = from.sent_to(target)

@@ -1,16 +1,32 @@
 // wake FILE
 //
-// Reads the description of a sculpture, and says how large it is.
+// Homes and poses the simulated arms of the sculpture that FILE describes, and reports on each.
 import cli
 import io
+import random
 import system
+import ./conductor { Stride }
 import ./description { Description }
+import ./motors { Motors, Speed }
+import ./report
+import ./simulator { Machine, Rig, SimulatedMotors }
+import ./tracker { Tracker }
+import ./waking
 
+// Nothing turns a motor except an arm's task, which only makes the moves that it's cued to.
+claim never uses Motors except [motors.move]
+claim never uses motors.move except [waking.drive]
+
+const exit_not_all_posed: u8 = 1
 const exit_bad_input: u8 = 2
+const exit_report_lost: u8 = 3
 
-// Checks the description of a sculpture.
+// Finds each arm's switch, and then brings the sculpture to its opening pose, without a collision.
 data Options {
   file: cli.FileOrDash,  // the sculpture's description, or - for standard input
+  speed: Speed = 400,    // how many steps a motor takes each second
+  stride: Stride = 50,   // the most steps in one move
+  seed: u64 = 1,         // chooses where in their rough ranges the simulated arms really are
 }
 
 Options is cli.Cli { file as "FILE" }
@@ -28,6 +44,15 @@ fn load(file: cli.FileOrDash) -> Description {
   described
 }
 
+fn wake_simulated(described: Description, options: Options) -> Tracker {
+  var rng = random.new(options.seed)
+  with Rig = Machine.new(described.sculpture, described.setups, edit rng) {
+    with Motors = SimulatedMotors { speed: options.speed } {
+      waking.wake(described.sculpture, options.stride, options.speed)
+    }
+  }
+}
+
 fn report_error(exit_code: u8, message: Str) -> u8 {
   io.report(exit_code, "wake: {system.unquoted_line(message)}")
 }
@@ -35,6 +60,10 @@ fn report_error(exit_code: u8, message: Str) -> u8 {
 fn main() -> u8 {
   options = cli.read<Options>("wake") catch e { return cli.report(e) }
   described = load(options.file) catch e { return report_error(exit_bad_input, e.message) }
-  Console.print(described.sculpture.arms.size.with_noun("arm", "arms"))
-  0
+  tracker = wake_simulated(described, options)
+  io.write_stdout(report.text(tracker)) catch e {
+    return report_error(exit_report_lost, "the report was lost: {e}")
+  }
+
+  if report.is_all_posed(tracker) { 0 } else { exit_not_all_posed }
 }

@@ -11,10 +11,54 @@ fn refusal(message: Str) -> CommandResult {
   CommandResult { exit_code: 2, stderr: "wake: {message}\n" }
 }
 
+const one_arm_posed = """
+  In the opening pose: 1 of 1
+    heron  at 600
+  Stalled: 0 of 1
+  Need a helping hand: 0 of 1
+
+  """
+
 test "the description comes from a file or from standard input" with scenarios {
   with_tool(() => {
-    expect run_command("one") == CommandResult { stdout: "1 arm\n" }
-    expect run_command("-", input: one_arm) == CommandResult { stdout: "1 arm\n" }
+    expect run_command("one") == CommandResult { stdout: one_arm_posed }
+    expect run_command("-", input: one_arm) == CommandResult { stdout: one_arm_posed }
+  })
+}
+
+// Swift has made two moves when wren stalls, and the next plan finds no way for it to go on.
+test "the report says what became of each arm, and why" with scenarios {
+  input = """
+    arm heron  travel 900 near 200..350 pose 600
+    arm wren   travel 900 near 500..520 pose 100
+    arm kite   travel 900 near 500..520 pose 100
+    arm swift  travel 900 near 500..520 pose 100
+    arm owl    travel 900 near 100..120 pose 700
+    arm crow   travel 900 near 100..200 pose 700
+    arm rook   travel 900 near 100..200 pose 0
+    collide kite 400..450 with swift 200..300
+    collide kite 480..520 with owl 600..650
+    collide crow 200..300 with rook 200..300
+    simulate wren stalling after 60
+    simulate kite silent after 1
+    """
+  with_tool(() => {
+    expect run_command("-", input: input) == CommandResult {
+      exit_code: 1,
+      stdout: """
+        In the opening pose: 1 of 7
+          heron  at 600
+        Stalled: 1 of 7
+          wren  at 400..470
+        Need a helping hand: 5 of 7
+          kite   at 450..520  stopped answering
+          swift  at 400..420  can't get past kite to its switch
+          owl    at 0         can't get past kite to its pose
+          crow   at 100..200  might be touching rook
+          rook   at 100..200  might be touching crow
+
+        """,
+    }
   })
 }
 
@@ -24,5 +68,6 @@ test "bad input is refused before anything moves" with scenarios {
     expect run_command("-", input: "# Nothing yet.\n") == refusal("the sculpture has no arms")
     expect run_command("-", input: one_arm + one_arm)
       == refusal("line 2: there's already an arm named heron")
+    expect run_command("one {each("--speed", "--stride")} 0").exit_code == 2
   })
 }

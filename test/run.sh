@@ -19,8 +19,8 @@ expect_text() {
 }
 
 echo 'arm heron travel 900 near 200..350 pose 600' > one
-expect_exit 0 "$PROGRAM" one
-expect_text out '1 arm'
+expect_exit 0 "$PROGRAM" one --speed 10000
+expect_text out 'In the opening pose: 1 of 1'
 
 expect_exit 2 "$PROGRAM" missing
 expect_text err 'no such file or folder'

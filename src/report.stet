@@ -1,0 +1,81 @@
+// Says how each arm ended up.
+import unicode
+import ./draft { Draft }
+import ./sculpture { Arm, ArmId }
+import ./span { Span }
+import ./tracker { Track, Tracker }
+
+pub table Outcome | heading: Str {
+  posed           | "In the opening pose"
+  stalled         | "Stalled"
+  needs_a_hand    | "Need a helping hand"
+}
+
+pub fn outcome_of(track: Track, arm: Arm) -> Outcome {
+  claim (result == :posed)
+    == (track.state == :resting
+      and track.is_homed
+      and track.range.low == arm.pose
+      and track.range.high == arm.pose)
+
+  match track.state {
+    :resting if track.is_homed and track.range == Span.at(arm.pose) => :posed
+    :faulty(:stalled) => :stalled
+    else => :needs_a_hand
+  }
+}
+
+pub fn is_all_posed(tracker: Tracker) -> Bool {
+  arms_with(tracker, :posed).size == tracker.tracks.size
+}
+
+// Has a section for each outcome, with a line for each of its arms. None of them may be moving.
+pub fn text(tracker: Tracker) -> Text {
+  layout = Draft.new(tracker)
+  var report = ""
+  for outcome in Outcome.all {
+    rows = arms_with(tracker, outcome).map(arm => row_for(tracker, layout, arm))
+    report.add("{outcome.heading}: {rows.size} of {tracker.tracks.size}\n")
+    report.add(unicode.format_table(rows, []))
+  }
+
+  report
+}
+
+fn arms_with(tracker: Tracker, outcome: Outcome) -> List<ArmId> {
+  var arms = List<ArmId>()
+  for id, track in tracker.tracks {
+    if outcome_of(track, tracker.sculpture.arms[id]) == outcome { arms.push(id) }
+  }
+
+  arms
+}
+
+fn row_for(tracker: Tracker, layout: Draft, id: ArmId) -> List<Text> {
+  arm = tracker.sculpture.arms[id]
+  track = tracker.tracks[id]
+  var row: List<Text> = ["  {arm.name}", "at {track.range}"]
+  if outcome_of(track, arm) is :needs_a_hand { row.push(why_stuck(track, layout, id)) }
+  row
+}
+
+fn why_stuck(track: Track, layout: Draft, id: ArmId) -> Text {
+  if track.state is :faulty(:silent) { return "stopped answering" }
+  if track.state is :faulty(:lost) { return "wasn't where it was thought to be" }
+
+  touching = layout.blockers(id, track.range)
+  if not touching.is_empty() { return "might be touching {names(layout, touching)}" }
+
+  (goal, target) = if track.is_homed {
+    ("pose", layout.sculpture.arms[id].pose)
+  } else {
+    ("switch", 0)
+  }
+
+  blockers = layout.blockers(id, layout.places[id].sweep_to(target))
+  "can't get past {names(layout, blockers)} to its {goal}"
+}
+
+fn names(layout: Draft, arms: [ArmId]) -> Text {
+  arms.map(arm => layout.sculpture.arms[arm].name).join(", ")
+}

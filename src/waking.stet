@@ -1,0 +1,49 @@
+// Runs the arms at the same time, each in a task of its own.
+import tasks
+import ./conductor { Conductor, Cue, Stride }
+import ./motors { Speed }
+import ./sculpture { ArmId, Sculpture }
+import ./tracker { Tracker }
+
+// No other task runs during one of these calls, so a sweep is checked and reserved in one go.
+shared port Stage = Conductor { next_cue, finish, snapshot }
+
+const move_ended = tasks.Notify.new()
+
+// Returns what's known of the arms once nothing more can be done.
+pub fn wake(sculpture: Sculpture, stride: Stride, speed: Speed) -> Tracker {
+  with Stage = Conductor.new(sculpture, stride) {
+    tasks.each_index(sculpture.arms.size, arm => drive(arm, speed))
+    Stage.snapshot()
+  }
+}
+
+fn drive(arm: ArmId, speed: Speed) {
+  // Each move is the one that this arm was just cued to make, and it's made just once.
+  claim before motors.move(moved, steps, _) {
+    moved == arm and last wait_for_cue(arm: arm) returned cue and cue == :go(steps)
+  }
+
+  claim before motors.move(_, _, _) { motors.move.calls.size < wait_for_cue.calls.size }
+
+  // The conductor is told exactly how that move ended.
+  claim before Stage.finish(finished, reply) {
+    finished == arm and last motors.move returned given and given == reply
+  }
+
+  while wait_for_cue(arm) is :go(steps) {
+    Stage.finish(arm, motors.move(arm, steps, speed))
+    move_ended.wake_all()
+  }
+}
+
+fn wait_for_cue(arm: ArmId) -> Cue {
+  claim if result is :go(_) { last Stage.next_cue(arm: arm) returned cue and cue == result }
+
+  // No task can run between asking and starting to wait, so no wake is missed.
+  loop {
+    cue = Stage.next_cue(arm)
+    if cue is not :wait { return cue }
+    if move_ended.wait() is not :woke { return :done }
+  }
+}
