@@ -24,6 +24,10 @@ pub data Leg { arm: ArmId, from: Place, target: Position }
 
 pub fn Leg.end(self) -> Place { @from.sent_to(@target) }
 
+// The job of bringing one arm to its target. Any other arm that has a target is there already, and
+// has to go back if it steps aside.
+pub data Errand { arm: ArmId, targets: List<Position?> }
+
 pub type Draft {
   pub readonly sculpture: Sculpture,
   pub readonly hazards: List<List<Hazard>>,
@@ -69,4 +73,35 @@ pub fn Draft.try_send(edit self, arm: ArmId, target: Position) -> Bool {
   @legs.push(Leg { arm, from, target })
   @places[arm] = from.sent_to(target)
   true
+}
+
+// Takes back the legs from this position on.
+pub fn Draft.undo_from(edit self, start: Size) {
+  for leg in reverse @legs[start..] { @places[leg.arm] = leg.from }
+  @legs.truncate(start)
+}
+
+// The targets that are worth sending an arm to, in order: its switch, its pose, and just outside
+// each end of each of its zones. Anywhere else, it's in the way at least as much as at one of
+// these.
+pub fn Draft.stops(self, arm: ArmId) -> List<Position> {
+  place = @places[arm]
+  width = place.range.high - place.range.low
+  highest = @sculpture.arms[arm].travel - width
+
+  var stops: List<Position> = [0]
+  if place.is_homed { stops.push(@sculpture.arms[arm].pose) }
+  for hazard in @hazards[arm] {
+    for stop in [hazard.own.low - 1 - width, hazard.own.high + 1] {
+      if 0 < stop <= highest { stops.push(stop) }
+    }
+  }
+
+  stops.sort()
+  stops.dedup()
+  stops
+}
+
+pub fn Draft.is_off_target(self, errand: Errand, arm: ArmId) -> Bool {
+  errand.targets[arm] is some(target) and not @places[arm].is_at(target)
 }

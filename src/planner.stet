@@ -2,36 +2,80 @@
 //
 // A plan is a list of legs that are safe to make one after another. It's only a proposal, since the
 // tracker still decides on every move.
-import ./draft { Draft, Leg }
+//
+// Any safe leg can be undone by another, so bringing one arm to its goal never strands the rest.
+import ./draft { Draft, Errand, Leg }
+import ./nudging
 import ./sculpture { ArmId }
 import ./span { Position }
 import ./tracker { Tracker }
 
 type Goal = switch | pose
 
+// Each is tried only when those above it get nowhere. To wait its turn, an arm stays away from its
+// goal while a neighbor still has to get by, which saves nudging it out again.
+table Tactic        | waits_its_turn: Bool {
+  go_straight       | true
+  nudge             | true
+  nudge_out_of_turn | false
+}
+
 pub fn plan(tracker: Tracker) -> List<Leg> {
   var draft = Draft.new(tracker)
   for goal in Goal.all {
-    while add_wave(edit draft, goal) {}
+    while Tactic.all.any(tactic => add_wave(edit draft, goal, tactic)) {}
   }
 
   draft.legs
 }
 
-// Brings some more arms to the goal, and returns false if there were none. No two of them are
-// neighbors, so that they can all move at once. Otherwise each arm in a row might wait for the
-// last.
-fn add_wave(edit draft: Draft, goal: Goal) -> Bool {
+// Brings some more arms to the goal, and returns false if there were none. It skips the neighbors
+// of arms that it has moved, or else each arm in a row might have to wait for the one before it.
+fn add_wave(edit draft: Draft, goal: Goal, tactic: Tactic) -> Bool {
   var is_taken = List.filled(draft.places.size, false)
-  legs_before = draft.legs.size
+  wave_start = draft.legs.size
   for arm in 0..draft.places.size {
     if is_taken[arm] or not is_pending(draft, arm, goal) { continue }
-    if draft.try_send(arm, target_of(draft, arm, goal)) {
-      for hazard in draft.hazards[arm] { is_taken[hazard.neighbor.arm] = true }
+    if tactic.waits_its_turn and would_block_neighbor(draft, arm, goal) { continue }
+
+    start = draft.legs.size
+    if not attempt(edit draft, arm, goal, tactic) { continue }
+    for leg in draft.legs[start..] {
+      for hazard in draft.hazards[leg.arm] { is_taken[hazard.neighbor.arm] = true }
     }
   }
 
-  draft.legs.size > legs_before
+  draft.legs.size > wave_start
+}
+
+fn attempt(edit draft: Draft, arm: ArmId, goal: Goal, tactic: Tactic) -> Bool {
+  match tactic {
+    :go_straight => draft.try_send(arm, target_of(draft, arm, goal))
+    :nudge | :nudge_out_of_turn => nudging.carry_out(edit draft, errand_for(draft, arm, goal))
+  }
+}
+
+// A homed arm stays homed wherever it goes, but a posed one has to return. So every errand leaves
+// fewer arms pending, and planning ends.
+fn errand_for(draft: Draft, arm: ArmId, goal: Goal) -> Errand {
+  var targets = List<Position?>()
+  for other, place in draft.places {
+    target = target_of(draft, other, goal)
+    has_target = other == arm or (goal is :pose and place.is_at(target) and place.is_homed)
+    targets.push(if has_target { target } else { none })
+  }
+
+  Errand { arm, targets }
+}
+
+fn would_block_neighbor(draft: Draft, arm: ArmId, goal: Goal) -> Bool {
+  draft.hazards[arm].any(hazard => {
+    neighbor = hazard.neighbor.arm
+    hazard.own.has(target_of(draft, arm, goal))
+      and is_pending(draft, neighbor, goal)
+      and draft.places[neighbor].sweep_to(target_of(draft, neighbor, goal))
+        .overlaps(hazard.neighbor.span)
+  })
 }
 
 fn target_of(draft: Draft, arm: ArmId, goal: Goal) -> Position {

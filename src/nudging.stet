@@ -1,0 +1,67 @@
+// Clears an arm's way by nudging its neighbors aside, which may nudge their own neighbors in turn.
+// It's quick even on a long chain of arms, but can miss a way that needs them to take turns.
+import ./draft { Draft, Errand }
+import ./sculpture { ArmId }
+import ./span { Position, Span }
+
+// Each arm is sent to each target at most once in an errand, so that arms can't nudge each other
+// forever.
+type Tried = Set<(ArmId, Position)>
+
+// Adds legs that carry out the errand, or adds none and returns false.
+pub fn carry_out(edit draft: Draft, errand: Errand) -> Bool {
+  start = draft.legs.size
+  var tried: Tried = Set()
+  while next_to_send(draft, errand, start) is some(arm) {
+    target = errand.targets[arm] else panic("only an arm with a target can be off it")
+    if not send(edit draft, arm, target, edit tried) {
+      draft.undo_from(start)
+      return false
+    }
+  }
+
+  true
+}
+
+// The errand's own arm goes first. Then those that stepped aside go back, the latest first.
+fn next_to_send(draft: Draft, errand: Errand, start: Size) -> ArmId? {
+  if draft.is_off_target(errand, errand.arm) { return errand.arm }
+  draft.legs[start..].last_where(leg => draft.is_off_target(errand, leg.arm))?.arm
+}
+
+// Brings the arm to the target, or adds no legs and returns false.
+fn send(edit draft: Draft, arm: ArmId, target: Position, edit tried: Tried) -> Bool {
+  if not draft.is_movable[arm] or not tried.add((arm, target)) { return false }
+
+  start = draft.legs.size
+  while not draft.try_send(arm, target) {
+    sweep = draft.places[arm].sweep_to(target)
+    blocker = draft.blockers(arm, sweep)[0]
+    if not ways_aside(draft, blocker, arm, sweep)
+        .any(aside => send(edit draft, blocker, aside, edit tried)) {
+      draft.undo_from(start)
+      return false
+    }
+  }
+
+  true
+}
+
+// The nearest stop on each side where the blocker would be clear of the arm's sweep, with the
+// shorter trip first.
+fn ways_aside(draft: Draft, blocker: ArmId, arm: ArmId, sweep: Span) -> List<Position> {
+  place = draft.places[blocker]
+  crossed = draft.hazards[blocker].filter(hazard => {
+    hazard.neighbor.arm == arm and hazard.neighbor.span.overlaps(sweep)
+  })
+
+  clear = draft.stops(blocker).filter(stop => {
+    not crossed.any(hazard => hazard.own.overlaps(place.sent_to(stop).range))
+  })
+
+  here = place.range.low
+  var ways = List<Position>()
+  if clear.last_where(stop => stop <= here) is some(below) { ways.push(below) }
+  if clear.first_where(stop => stop > here) is some(above) { ways.push(above) }
+  ways.sorted_by(stop => (stop - here).abs())
+}
