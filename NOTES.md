@@ -20,3 +20,7 @@
 5. An arm is reported in the opening pose only if it found its switch and is exactly there.
 6. Arms that can't collide move at the same time, and a neighbor that can step aside is nudged.
 7. The run always ends, and its report names every arm once.
+
+## Other rules
+- The search for arms that have to take turns gives up on an arm after 200,000 trial legs. In a very
+  crowded sculpture, an arm may then need a hand although some long way exists.

@@ -7,6 +7,7 @@
 import ./draft { Draft, Errand, Leg }
 import ./nudging
 import ./sculpture { ArmId }
+import ./search
 import ./span { Position }
 import ./tracker { Tracker }
 
@@ -18,6 +19,7 @@ table Tactic        | waits_its_turn: Bool {
   go_straight       | true
   nudge             | true
   nudge_out_of_turn | false
+  search            | false
 }
 
 pub fn plan(tracker: Tracker) -> List<Leg> {
@@ -52,6 +54,7 @@ fn attempt(edit draft: Draft, arm: ArmId, goal: Goal, tactic: Tactic) -> Bool {
   match tactic {
     :go_straight => draft.try_send(arm, target_of(draft, arm, goal))
     :nudge | :nudge_out_of_turn => nudging.carry_out(edit draft, errand_for(draft, arm, goal))
+    :search => search.carry_out(edit draft, errand_for(draft, arm, goal))
   }
 }
 

@@ -1,4 +1,7 @@
+import random
 import ./description
+import ./samples
+import ./sculpture { Sculpture }
 
 // The plan for a sculpture, with a word such as "a>0" for each leg.
 fn plan_for(text: Str) -> Text {
@@ -93,4 +96,116 @@ test "a nudge passes down a row of forty, and back" {
   aside = List.filled_by(39, i => "a{39 - i}>21").join(" ")
   back = List.filled_by(39, i => "a{i + 1}>0").join(" ")
   expect plan_for(text).ends_with("{aside} a0>50 {back}")
+}
+
+// Nudging can't find this: b goes up so that a can leave 10..20, and then has to come back.
+test "two arms take turns" {
+  expect plan_for("""
+    arm a travel 99 near 0 pose 80
+    arm b travel 99 near 0 pose 0
+    collide a 10..20 with b 0..30
+    collide a 50..99 with b 20..50
+    """)
+    == "a>0 b>0 b>31 a>21 b>0 a>80"
+}
+
+// A slow, plain model, which tries every safe sequence of single steps.
+data Belief { low: Int, high: Int, is_homed: Bool }
+
+fn is_safe(sculpture: Sculpture, beliefs: [Belief], arm: ArmId, low: Int, high: Int) -> Bool {
+  for collision in sculpture.collisions {
+    for (own, other) in [(collision.first, collision.second), (collision.second, collision.first)] {
+      neighbor = beliefs[other.arm]
+      enters = own.arm == arm and low <= own.span.high and own.span.low <= high
+      if enters and neighbor.low <= other.span.high and other.span.low <= neighbor.high {
+        return false
+      }
+    }
+  }
+
+  high <= sculpture.arms[arm].travel
+}
+
+// In the worst case the switch only closes once the high end of the range has come down to it.
+fn after_step(belief: Belief, step: Int) -> Belief {
+  high = max(belief.high + step, 0)
+  Belief { low: max(belief.low + step, 0), high, is_homed: belief.is_homed or high == 0 }
+}
+
+fn every_arrangement(sculpture: Sculpture) -> List<List<Belief>> {
+  first = sculpture.arms.map(arm => Belief {
+    low: arm.rough_range.low,
+    high: arm.rough_range.high,
+    is_homed: false,
+  })
+
+  var found: List<List<Belief>> = [first], seen = Set.of(found), visited = 0
+  while visited < found.size {
+    beliefs = copy found[visited]
+    visited += 1
+    for arm, before in beliefs {
+      for step in [-1, 1] {
+        after = after_step(before, step)
+        if not is_safe(
+          sculpture,
+          beliefs,
+          arm,
+          min(before.low, after.low),
+          max(before.high, after.high),
+        ) {
+          continue
+        }
+
+        var next = copy beliefs
+        next[arm] = after
+        if seen.add(next) { found.push(next) }
+      }
+    }
+  }
+
+  found
+}
+
+// Returns the arms that are in the opening pose.
+fn posed_arms(sculpture: Sculpture, beliefs: [Belief]) -> Set<ArmId> {
+  var posed = Set<ArmId>()
+  for arm, belief in beliefs {
+    if belief.is_homed and belief.low == sculpture.arms[arm].pose { posed.add(arm) }
+  }
+
+  posed
+}
+
+fn expect_nothing_missed(seed: Int) {
+  var rng = random.new(seed)
+  sculpture = samples.random_sculpture(edit rng, arm_count: 3, travel: 7)
+  possible = every_arrangement(sculpture)
+
+  var planned = copy possible[0]
+  for leg in plan(Tracker.new(sculpture)) {
+    before = planned[leg.arm]
+    end = leg.end()
+    expect is_safe(
+      sculpture,
+      planned,
+      leg.arm,
+      min(before.low, end.range.low),
+      max(before.high, end.range.high),
+    )
+    planned[leg.arm] = Belief { low: end.range.low, high: end.range.high, is_homed: end.is_homed }
+  }
+
+  expect possible.has(planned)
+  posed = posed_arms(sculpture, planned)
+  for beliefs in possible {
+    for arm, belief in beliefs { expect planned[arm].is_homed or not belief.is_homed }
+
+    also_posed = posed_arms(sculpture, beliefs)
+    expect not (also_posed.has_all(posed) and also_posed.size > posed.size)
+  }
+}
+
+test "with three arms, no safe sequence of steps could home or pose one more" {
+  set_time_limit(120s)
+  for seed in 0..1000 { expect_nothing_missed(seed) }
 }

@@ -1,0 +1,67 @@
+// Finds a way for arms that have to take turns, by trying every arrangement of their stops.
+//
+// That grows exponentially, so it starts with the errand's arm alone, and only lets more arms move
+// if they got in the way. If none did, there's no way at all.
+import ./draft { Draft, Errand, Place }
+import ./sculpture { ArmId }
+import ./span { Position }
+
+// How many legs to consider for one errand before giving up. It takes a few hundredths of a second.
+const max_tries = 200_000
+
+type Route = List<(ArmId, Position)>
+
+// Adds legs that carry out the errand, or adds none and returns false.
+pub fn carry_out(edit draft: Draft, errand: Errand) -> Bool {
+  var group: List<ArmId> = [errand.arm], tries_left = max_tries
+  loop {
+    match explore(edit draft, errand, group, edit tries_left) {
+      :found => return true
+      :blocked_by(others) if not others.is_empty() => group.extend(others)
+      :blocked_by(_) | :gave_up => return false
+    }
+  }
+}
+
+type Finding = found | blocked_by(List<ArmId>) | gave_up
+
+// Searches breadth first, so a route that's found has the fewest legs. It's left in the draft.
+fn explore(edit draft: Draft, errand: Errand, group: [ArmId], edit tries_left: Int) -> Finding {
+  start = draft.legs.size
+  var routes = Deque<Route>(), seen = Set<List<Place>>(), others = List<ArmId>()
+  routes.push_back([])
+  seen.add(arrangement(draft, group))
+  while routes.pop_front() is some(route) {
+    if tries_left <= 0 { return :gave_up }
+    follow(edit draft, route)
+    if not group.any(arm => draft.is_off_target(errand, arm)) { return :found }
+
+    end = draft.legs.size
+    for arm in group {
+      for stop in draft.stops(arm) {
+        tries_left -= 1
+        if not draft.try_send(arm, stop) {
+          for blocker in draft.blockers(arm, draft.places[arm].sweep_to(stop)) {
+            if draft.is_movable[blocker] and not group.has(blocker) { others.push_unique(blocker) }
+          }
+        } else if seen.add(arrangement(draft, group)) {
+          routes.push_back(route + [(arm, stop)])
+        }
+
+        draft.undo_from(end)
+      }
+    }
+
+    draft.undo_from(start)
+  }
+
+  :blocked_by(others)
+}
+
+fn arrangement(draft: Draft, group: [ArmId]) -> List<Place> { group.map(arm => draft.places[arm]) }
+
+fn follow(edit draft: Draft, route: Route) {
+  for (arm, stop) in route {
+    if not draft.try_send(arm, stop) { panic("a route that was clear is blocked") }
+  }
+}
