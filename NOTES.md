@@ -24,3 +24,4 @@
 ## Other rules
 - The search for arms that have to take turns gives up on an arm after 200,000 trial legs. In a very
   crowded sculpture, an arm may then need a hand although some long way exists.
+- A chain of nudges, each making room for the last, is at most 1,000 arms long.

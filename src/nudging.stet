@@ -4,6 +4,9 @@ import ./draft { Draft, Errand }
 import ./sculpture { ArmId }
 import ./span { Position, Span }
 
+// How many nudges may wait on each other. Without a limit, they could use up the stack.
+const longest_chain = 1000
+
 // Each arm is sent to each target at most once in an errand, so that arms can't nudge each other
 // forever.
 type Tried = Set<(ArmId, Position)>
@@ -14,7 +17,8 @@ pub fn carry_out(edit draft: Draft, errand: Errand) -> Bool {
   var tried: Tried = Set()
   while next_to_send(draft, errand, start) is some(arm) {
     target = errand.targets[arm] else panic("only an arm with a target can be off it")
-    if not send(edit draft, arm, target, edit tried) {
+    was_sent = send(edit draft, arm, target, edit tried) catch TooDeep(_) { false }
+    if not was_sent {
       draft.undo_from(start)
       return false
     }
@@ -31,6 +35,8 @@ fn next_to_send(draft: Draft, errand: Errand, start: Size) -> ArmId? {
 
 // Brings the arm to the target, or adds no legs and returns false.
 fn send(edit draft: Draft, arm: ArmId, target: Position, edit tried: Tried) -> Bool {
+  max_depth longest_chain
+
   if not draft.is_movable[arm] or not tried.add((arm, target)) { return false }
 
   start = draft.legs.size

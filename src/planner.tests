@@ -85,17 +85,25 @@ test "an arm that's nudged out of its pose goes back" {
     == "a>0 b>0 b>10 a>50 b>0"
 }
 
-test "a nudge passes down a row of forty, and back" {
-  var text = ""
-  for arm in 0..40 {
-    text.add("arm a{arm} travel 99 near 0 pose {if arm == 0 { 50 } else { 0 }}\n")
+// Only the first arm has anywhere to go, but each needs the next to step aside before it can move.
+fn row_of(count: Int) -> Text {
+  var text = "arm a0 travel 99 near 0 pose 50\n"
+  for arm in 1..count {
+    text.add("arm a{arm} travel 99 near 0 pose 0\ncollide a{arm - 1} 5..9 with a{arm} 0..20\n")
   }
 
-  for arm in 0..39 { text.add("collide a{arm} 5..9 with a{arm + 1} 0..20\n") }
+  text
+}
 
+test "a chain of nudges that's too long is given up" {
+  expect plan_for(row_of(1000)).contains("a0>50")
+  expect not plan_for(row_of(1001)).contains("a0>50")
+}
+
+test "a nudge passes down a row of forty, and back" {
   aside = List.filled_by(39, i => "a{39 - i}>21").join(" ")
   back = List.filled_by(39, i => "a{i + 1}>0").join(" ")
-  expect plan_for(text).ends_with("{aside} a0>50 {back}")
+  expect plan_for(row_of(40)).ends_with("{aside} a0>50 {back}")
 }
 
 // Nudging can't find this: b goes up so that a can leave 10..20, and then has to come back.
