@@ -81,7 +81,7 @@ fn Conductor.place(self, arm: ArmId) -> Place { Place.of(@tracker.tracks[arm]) }
 
 fn next_steps(place: Place, leg: Leg, stride: Stride) -> Steps {
   // The one extra step lets an arm that's already resting on its switch press it.
-  if leg.target == 0 and not place.is_homed { return -min(place.range.high + 1, stride) }
+  if leg.finds_switch() { return -min(place.range.high + 1, stride) }
 
   (leg.target - place.range.low).clamp(-stride, stride)
 }

@@ -24,6 +24,8 @@ pub data Leg { arm: ArmId, from: Place, target: Position }
 
 pub fn Leg.end(self) -> Place { @from.sent_to(@target) }
 
+pub fn Leg.finds_switch(self) -> Bool { @target == 0 and not @from.is_homed }
+
 // The job of bringing one arm to its target. Any other arm that has a target is there already, and
 // has to go back if it steps aside.
 pub data Errand { arm: ArmId, targets: List<Position?> }

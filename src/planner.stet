@@ -28,7 +28,34 @@ pub fn plan(tracker: Tracker) -> List<Leg> {
     while Tactic.all.any(tactic => add_wave(edit draft, goal, tactic)) {}
   }
 
-  draft.legs
+  without_detours(draft)
+}
+
+// Errands are planned one by one, so an arm may be sent somewhere and then straight on, or back.
+// If no neighbor moves between two of its legs, one leg can do for both.
+fn without_detours(draft: Draft) -> List<Leg> {
+  var kept = List<Leg?>()
+  var turns = List.filled(draft.places.size, List<Size>())  // Where each arm's legs are in `kept`.
+  for planned in draft.legs {
+    var leg = planned
+    if turns[leg.arm].last() is some(turn) and kept[turn] is some(earlier) {
+      neighbor_moved = draft.hazards[leg.arm].any(hazard => {
+        turns[hazard.neighbor.arm].last() is some(latest) and latest > turn
+      })
+
+      if not neighbor_moved and not earlier.finds_switch() {
+        leg.from = earlier.from
+        kept[turn] = none
+        _ = turns[leg.arm].pop()
+      }
+    }
+
+    if leg.from.is_at(leg.target) { continue }
+    turns[leg.arm].push(kept.size)
+    kept.push(leg)
+  }
+
+  kept.filter_map(leg => leg)
 }
 
 // Brings some more arms to the goal, and returns false if there were none. It skips the neighbors

@@ -117,6 +117,17 @@ test "two arms take turns" {
     == "a>0 b>0 b>31 a>21 b>0 a>80"
 }
 
+// The errand for a takes it to its pose, and the one for b begins by bringing it back.
+test "an arm doesn't go out and back for nothing" {
+  expect plan_for("""
+    arm a travel 99 near 0 pose 90
+    arm b travel 99 near 0 pose 60
+    collide a 60..99 with b 10..20
+    collide a 30..70 with b 60
+    """)
+    == "a>0 b>0 b>21 a>90 b>60"
+}
+
 // A slow, plain model, which tries every safe sequence of single steps.
 data Belief { low: Int, high: Int, is_homed: Bool }
 
