@@ -7,13 +7,16 @@ import ./draft { Leg, Place }
 import ./planner
 import ./sculpture { ArmId, Hazard, Sculpture }
 import ./span { Span, max_position }
-import ./tracker { Reply, Steps, Tracker }
+import ./tracker { Fault, Reply, Steps, Tracker }
 
 // The most steps in one move.
 pub type Stride = Int where 1 <= it <= max_position
 
 // What an arm should do next.
 pub type Cue = go(Steps) | wait | done
+
+// The end of a leg, or of an arm's part in the run.
+pub type Event = found_switch | made_room(Span) | reached_pose | failed(Fault)
 
 // A leg, and its position in the plan.
 data Booking { turn: Size, leg: Leg }
@@ -52,12 +55,13 @@ pub fn Conductor.next_cue(edit self, arm: ArmId) -> Cue {
   :go(steps)
 }
 
-pub fn Conductor.finish(edit self, arm: ArmId, reply: Reply) {
+pub fn Conductor.finish(edit self, arm: ArmId, reply: Reply) -> Event? {
   @tracker.finish(arm, reply)
   @moves_under_way -= 1
-  if @tracker.tracks[arm].state is :faulty(_) {
+  event = @event_after_move(arm)
+  if event is some(:failed(_)) {
     @is_plan_spoiled = true
-  } else if @place(arm).is_at(@bookings[arm][0].leg.target) {
+  } else if event is not none {
     _ = @bookings[arm].pop_front()
     @legs_left -= 1
   }
@@ -65,6 +69,21 @@ pub fn Conductor.finish(edit self, arm: ArmId, reply: Reply) {
   // Waiting for the other moves to end means that a plan always starts from arms at rest. An arm
   // has only one fault, so there's at most one new plan for each.
   if @is_plan_spoiled and @moves_under_way == 0 { @make_plan() }
+
+  event
+}
+
+// Returns none if the arm has further to go on its leg.
+fn Conductor.event_after_move(self, arm: ArmId) -> Event? {
+  if @tracker.tracks[arm].state is :faulty(fault) { return :failed(fault) }
+
+  place = @place(arm)
+  leg = @bookings[arm][0].leg
+  if not place.is_at(leg.target) { return none }
+  if leg.finds_switch() { return :found_switch }
+
+  is_posed = place.is_homed and leg.target == @tracker.sculpture.arms[arm].pose
+  if is_posed { :reached_pose } else { :made_room(place.range) }
 }
 
 pub fn Conductor.snapshot(self) -> Tracker { @tracker }

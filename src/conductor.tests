@@ -15,13 +15,13 @@ const crossing = """
 test "neighbors move together until one has to give way, and it follows as soon as it can" {
   var conductor = conductor_for(crossing, stride: 10)
   expect conductor.next_cue(0) == :go(-10) and conductor.next_cue(1) == :go(-10)
-  conductor.finish(0, :finished)
-  conductor.finish(1, :finished)
+  _ = conductor.finish(0, :finished)
+  _ = conductor.finish(1, :finished)
 
   // It takes two more moves for a to get from 40..45 to 20..25.
   for _ in 0..2 {
     expect conductor.next_cue(1) == :wait and conductor.next_cue(0) == :go(-10)
-    conductor.finish(0, :finished)
+    _ = conductor.finish(0, :finished)
   }
 
   expect conductor.next_cue(1) == :go(-10) and conductor.next_cue(0) == :go(-10)
@@ -30,15 +30,15 @@ test "neighbors move together until one has to give way, and it follows as soon 
 test "an arm that was waiting goes on if the one ahead fails short of the crossing" {
   var conductor = conductor_for(crossing, stride: 10)
   expect conductor.next_cue(0) == :go(-10) and conductor.next_cue(1) == :go(-10)
-  conductor.finish(0, each(Reply.stalled, :no_answer))
-  conductor.finish(1, :finished)
+  _ = conductor.finish(0, each(Reply.stalled, :no_answer))
+  _ = conductor.finish(1, :finished)
   expect conductor.next_cue(0) == :wait and conductor.next_cue(1) == :go(-10)
 }
 
 test "an arm that fails where it might be in the crossing keeps the other out" {
   var conductor = conductor_for(crossing, stride: 11)
   expect conductor.next_cue(0) == :go(-11)
-  conductor.finish(0, each(Reply.stalled, :no_answer))
+  _ = conductor.finish(0, each(Reply.stalled, :no_answer))
   expect conductor.next_cue(1) == :done
 }
 
@@ -89,7 +89,7 @@ fn rehearse(edit rng: Rng, sculpture: Sculpture, fault_chance: F64) -> Tracker {
     if reply == :stalled { arm.steps_left = 0 }
     if arm.is_awaited and reply is some(answer) {
       arm.is_awaited = false
-      conductor.finish(id, answer)
+      _ = conductor.finish(id, answer)
     }
 
     expect arm.position <= sculpture.arms[id].travel

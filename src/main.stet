@@ -8,6 +8,7 @@ import system
 import ./conductor { Stride }
 import ./description { Description }
 import ./motors { Motors, Speed }
+import ./progress { Commentary, Progress }
 import ./report
 import ./simulator { Machine, Rig, SimulatedMotors }
 import ./tracker { Tracker }
@@ -27,9 +28,10 @@ data Options {
   speed: Speed = 400,    // how many steps a motor takes each second
   stride: Stride = 50,   // the most steps in one move
   seed: u64 = 1,         // chooses where in their rough ranges the simulated arms really are
+  quiet: Bool,           // print only the final report
 }
 
-Options is cli.Cli { file as "FILE" }
+Options is cli.Cli { file as "FILE", quiet as "-q --quiet" }
 
 type BadInput { message: Text }
 
@@ -46,8 +48,14 @@ fn load(file: cli.FileOrDash) -> Description {
 
 fn wake_simulated(described: Description, options: Options) -> Tracker {
   var rng = random.new(options.seed)
+  commentary = Commentary {
+    names: described.sculpture.arms.map(arm => arm.name),
+    start: Clock.monotonic(),
+    is_quiet: options.quiet,
+  }
+
   with Rig = Machine.new(described.sculpture, described.setups, edit rng) {
-    with Motors = SimulatedMotors { speed: options.speed } {
+    with Motors = SimulatedMotors { speed: options.speed }, Progress = commentary {
       waking.wake(described.sculpture, options.stride, options.speed)
     }
   }

@@ -1,4 +1,5 @@
 // These tests run the real main on a simulated machine.
+import sim
 import server/scenarios { CommandResult, run_command }
 
 const one_arm = "arm heron travel 900 near 200..350 pose 600\n"
@@ -21,8 +22,8 @@ const one_arm_posed = """
 
 test "the description comes from a file or from standard input" with scenarios {
   with_tool(() => {
-    expect run_command("one") == CommandResult { stdout: one_arm_posed }
-    expect run_command("-", input: one_arm) == CommandResult { stdout: one_arm_posed }
+    expect run_command("one --quiet") == CommandResult { stdout: one_arm_posed }
+    expect run_command("- -q", input: one_arm) == CommandResult { stdout: one_arm_posed }
   })
 }
 
@@ -43,7 +44,7 @@ test "the report says what became of each arm, and why" with scenarios {
     simulate kite silent after 1
     """
   with_tool(() => {
-    expect run_command("-", input: input) == CommandResult {
+    expect run_command("- -q", input: input) == CommandResult {
       exit_code: 1,
       stdout: """
         In the opening pose: 1 of 7
@@ -59,6 +60,30 @@ test "the report says what became of each arm, and why" with scenarios {
 
         """,
     }
+  })
+}
+
+test "what happens is told as it happens" with scenarios {
+  sim.set_max_delay(0ms)
+  input = """
+    arm heron travel 900 near 300..400 pose 200
+    arm wren  travel 900 near 0..50    pose 0
+    arm kite  travel 900 near 400      pose 0
+    collide heron 100..150 with wren 0..99
+    simulate heron at 400
+    simulate wren at 50
+    simulate kite stalling after 10
+    """
+  with_tool(() => {
+    expect run_command("- --speed 100", input: input).stderr.lines().map(line => line.trim()) == [
+      "0.1s  kite stalled",
+      "1.0s  wren moved to 100..150 to make room",
+      "4.0s  heron found its switch",
+      "5.0s  wren found its switch",
+      "6.0s  wren moved to 100 to make room",
+      "7.5s  heron reached its pose",
+      "8.5s  wren reached its pose",
+    ]
   })
 }
 

@@ -2,6 +2,7 @@
 import tasks
 import ./conductor { Conductor, Cue, Stride }
 import ./motors { Speed }
+import ./progress { Progress }
 import ./sculpture { ArmId, Sculpture }
 import ./tracker { Tracker }
 
@@ -32,8 +33,9 @@ fn drive(arm: ArmId, speed: Speed) {
   }
 
   while wait_for_cue(arm) is :go(steps) {
-    Stage.finish(arm, motors.move(arm, steps, speed))
+    event = Stage.finish(arm, motors.move(arm, steps, speed))
     move_ended.wake_all()
+    if event is some(news) { Progress.note(arm, news) }
   }
 }
 
