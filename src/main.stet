@@ -4,6 +4,7 @@
 import cli
 import io
 import random
+import sockets
 import system
 import ./conductor { Stride }
 import ./description { Description }
@@ -68,8 +69,14 @@ fn report_error(exit_code: u8, message: Str) -> u8 {
 fn main() -> u8 {
   options = cli.read<Options>("wake") catch e { return cli.report(e) }
   described = load(options.file) catch e { return report_error(exit_bad_input, e.message) }
-  tracker = wake_simulated(described, options)
-  io.write_stdout(report.text(tracker)) catch e {
+
+  // There's time for the moves that are under way to end, and for one last plan if any fails.
+  grace = motors.time_limit(options.stride, options.speed) + 30s
+  (tracker, received) =
+    sockets.until_signal([:int, :term, :hup], grace, () => wake_simulated(described, options))
+  if received is some(signal) { Signals.exit_with_signal(signal) }
+
+  io.write_stdout(report.text(tracker, was_interrupted: received is not none)) catch e {
     return report_error(exit_report_lost, "the report was lost: {e}")
   }
 

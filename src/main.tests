@@ -1,6 +1,6 @@
 // These tests run the real main on a simulated machine.
 import sim
-import server/scenarios { CommandResult, run_command }
+import server/scenarios { CommandResult, run_command, start_command, wait }
 
 const one_arm = "arm heron travel 900 near 200..350 pose 600\n"
 
@@ -84,6 +84,17 @@ test "what happens is told as it happens" with scenarios {
       "7.5s  heron reached its pose",
       "8.5s  wren reached its pose",
     ]
+  })
+}
+
+test "Ctrl-C lets the move under way end, starts no more, and still reports" with scenarios {
+  sim.set_max_delay(0ms)
+  with_tool(() => {
+    process = start_command("one --speed 10")
+    wait(7s)
+    process.signal(:int)
+    expect process.wait_for_exit(4s) == 130
+    expect process.stdout().contains("heron  at 100..250  was interrupted")
   })
 }
 

@@ -16,7 +16,10 @@ pub port Motors {
 
 pub fn time_for(steps: Int, speed: Speed) -> Duration { 1s * steps.abs() / speed }
 
-// Makes one move, and gives up on the motor if it takes too long.
+pub fn time_limit(steps: Int, speed: Speed) -> Duration { time_for(steps, speed) * 2 + patience }
+
+// Makes one move, and gives up on the motor if it takes too long. A cancel doesn't cut that short,
+// since only the reply can say where the arm stopped.
 pub fn move(arm: ArmId, steps: Steps, speed: Speed) -> Reply {
   claim Motors.turn.calls.size <= 1
   claim before Motors.turn(turned, by_steps) { turned == arm and by_steps == steps }
@@ -25,7 +28,7 @@ pub fn move(arm: ArmId, steps: Steps, speed: Speed) -> Reply {
   claim if result == :finished { Motors.turn returned :finished }
   claim if result == :hit_switch { Motors.turn returned :hit_switch }
 
-  match tasks.limit_waits(time_for(steps, speed) * 2 + patience, () => Motors.turn(arm, steps)) {
+  match tasks.uncanceled(time_limit(steps, speed), () => Motors.turn(arm, steps)) {
     :finished => :finished
     :hit_switch => :hit_switch
     :stalled => :stalled

@@ -30,11 +30,11 @@ pub fn is_all_posed(tracker: Tracker) -> Bool {
 }
 
 // Has a section for each outcome, with a line for each of its arms. None of them may be moving.
-pub fn text(tracker: Tracker) -> Text {
+pub fn text(tracker: Tracker, was_interrupted: Bool) -> Text {
   layout = Draft.new(tracker)
   var report = ""
   for outcome in Outcome.all {
-    rows = arms_with(tracker, outcome).map(arm => row_for(tracker, layout, arm))
+    rows = arms_with(tracker, outcome).map(arm => row_for(tracker, layout, arm, was_interrupted))
     report.add("{outcome.heading}: {rows.size} of {tracker.tracks.size}\n")
     report.add(unicode.format_table(rows, []))
   }
@@ -51,20 +51,24 @@ fn arms_with(tracker: Tracker, outcome: Outcome) -> List<ArmId> {
   arms
 }
 
-fn row_for(tracker: Tracker, layout: Draft, id: ArmId) -> List<Text> {
+fn row_for(tracker: Tracker, layout: Draft, id: ArmId, was_interrupted: Bool) -> List<Text> {
   arm = tracker.sculpture.arms[id]
   track = tracker.tracks[id]
   var row: List<Text> = ["  {arm.name}", "at {track.range}"]
-  if outcome_of(track, arm) is :needs_a_hand { row.push(why_stuck(track, layout, id)) }
+  if outcome_of(track, arm) is :needs_a_hand {
+    row.push(why_stuck(track, layout, id, was_interrupted))
+  }
+
   row
 }
 
-fn why_stuck(track: Track, layout: Draft, id: ArmId) -> Text {
+fn why_stuck(track: Track, layout: Draft, id: ArmId, was_interrupted: Bool) -> Text {
   if track.state is :faulty(:silent) { return "stopped answering" }
   if track.state is :faulty(:lost) { return "wasn't where it was thought to be" }
 
   touching = layout.blockers(id, track.range)
   if not touching.is_empty() { return "might be touching {names(layout, touching)}" }
+  if was_interrupted { return "was interrupted" }
 
   (goal, target) = if track.is_homed {
     ("pose", layout.sculpture.arms[id].pose)

@@ -11,7 +11,8 @@ shared port Stage = Conductor { next_cue, finish, snapshot }
 
 const move_ended = tasks.Notify.new()
 
-// Returns what's known of the arms once nothing more can be done.
+// Returns what's known of the arms once nothing more can be done. After a cancel, it lets the moves
+// that are under way end, and starts no more.
 pub fn wake(sculpture: Sculpture, stride: Stride, speed: Speed) -> Tracker {
   with Stage = Conductor.new(sculpture, stride) {
     tasks.each_index(sculpture.arms.size, arm => drive(arm, speed))
@@ -43,9 +44,11 @@ fn wait_for_cue(arm: ArmId) -> Cue {
   claim if result is :go(_) { last Stage.next_cue(arm: arm) returned cue and cue == result }
 
   // No task can run between asking and starting to wait, so no wake is missed.
-  loop {
+  while not tasks.is_canceled() {
     cue = Stage.next_cue(arm)
     if cue is not :wait { return cue }
-    if move_ended.wait() is not :woke { return :done }
+    _ = move_ended.wait()
   }
+
+  :done
 }
