@@ -30,6 +30,10 @@ pub fn Leg.finds_switch(self) -> Bool { @target == 0 and not @from.is_homed }
 // has to go back if it steps aside.
 pub data Errand { arm: ArmId, targets: List<Position?> }
 
+pub fn Errand.target_of(self, arm: ArmId) -> Position {
+  @targets[arm] else panic("the errand has no target for this arm")
+}
+
 pub type Draft {
   pub readonly sculpture: Sculpture,
   pub readonly hazards: List<List<Hazard>>,

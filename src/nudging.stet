@@ -16,7 +16,7 @@ pub fn carry_out(edit draft: Draft, errand: Errand) -> Bool {
   start = draft.legs.size
   var tried: Tried = Set()
   while next_to_send(draft, errand, start) is some(arm) {
-    target = errand.targets[arm] else panic("only an arm with a target can be off it")
+    target = errand.target_of(arm)
     was_sent = send(edit draft, arm, target, edit tried) catch TooDeep(_) { false }
     if not was_sent {
       draft.undo_from(start)

@@ -151,10 +151,11 @@ fn after_step(belief: Belief, step: Int) -> Belief {
   Belief { low: max(belief.low + step, 0), high, is_homed: belief.is_homed or high == 0 }
 }
 
-fn every_arrangement(sculpture: Sculpture) -> List<List<Belief>> {
-  first = sculpture.arms.map(arm => Belief {
-    low: arm.rough_range.low,
-    high: arm.rough_range.high,
+fn every_arrangement(tracker: Tracker) -> List<List<Belief>> {
+  sculpture = tracker.sculpture
+  first = tracker.tracks.map(track => Belief {
+    low: track.range.low,
+    high: track.range.high,
     is_homed: false,
   })
 
@@ -163,6 +164,7 @@ fn every_arrangement(sculpture: Sculpture) -> List<List<Belief>> {
     beliefs = copy found[visited]
     visited += 1
     for arm, before in beliefs {
+      if tracker.tracks[arm].state is :faulty(_) { continue }
       for step in [-1, 1] {
         after = after_step(before, step)
         if not is_safe(
@@ -195,13 +197,15 @@ fn posed_arms(sculpture: Sculpture, beliefs: [Belief]) -> Set<ArmId> {
   posed
 }
 
-fn expect_nothing_missed(seed: Int) {
+fn expect_nothing_missed(seed: Int, with_stall: Bool) {
   var rng = random.new(seed)
   sculpture = samples.random_sculpture(edit rng, arm_count: 3, travel: 7)
-  possible = every_arrangement(sculpture)
+  var tracker = Tracker.new(sculpture)
+  if with_stall and tracker.start(0, -1) { tracker.finish(0, :stalled) }
+  possible = every_arrangement(tracker)
 
   var planned = copy possible[0]
-  for leg in plan(Tracker.new(sculpture)) {
+  for leg in plan(tracker) {
     before = planned[leg.arm]
     end = leg.end()
     expect is_safe(
@@ -226,5 +230,7 @@ fn expect_nothing_missed(seed: Int) {
 
 test "with three arms, no safe sequence of steps could home or pose one more" {
   set_time_limit(120s)
-  for seed in 0..1000 { expect_nothing_missed(seed) }
+  for seed in 0..1000 {
+    for with_stall in [false, true] { expect_nothing_missed(seed, with_stall) }
+  }
 }

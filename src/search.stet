@@ -13,6 +13,8 @@ type Route = List<(ArmId, Position)>
 
 // Adds legs that carry out the errand, or adds none and returns false.
 pub fn carry_out(edit draft: Draft, errand: Errand) -> Bool {
+  if is_walled_off(draft, errand) { return false }
+
   var group: List<ArmId> = [errand.arm], tries_left = max_tries
   loop {
     match explore(edit draft, errand, group, edit tries_left) {
@@ -21,6 +23,12 @@ pub fn carry_out(edit draft: Draft, errand: Errand) -> Bool {
       :blocked_by(_) | :gave_up => return false
     }
   }
+}
+
+// Whether a faulty arm is in the way. The search could use all of its tries to find that out.
+fn is_walled_off(draft: Draft, errand: Errand) -> Bool {
+  sweep = draft.places[errand.arm].sweep_to(errand.target_of(errand.arm))
+  draft.blockers(errand.arm, sweep).any(blocker => not draft.is_movable[blocker])
 }
 
 type Finding = found | blocked_by(List<ArmId>) | gave_up
