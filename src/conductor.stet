@@ -56,6 +56,8 @@ pub fn Conductor.next_cue(edit self, arm: ArmId) -> Cue {
 }
 
 pub fn Conductor.finish(edit self, arm: ArmId, reply: Reply) -> Event? {
+  claim before Tracker.finish(_, finished, told) { finished == arm and told == reply }
+
   @tracker.finish(arm, reply)
   @moves_under_way -= 1
   event = @event_after_move(arm)

@@ -2,8 +2,10 @@ import random
 import sim
 import ./description { Description }
 import ./motors { Motors }
+import ./report
 import ./samples
-import ./simulator { Machine, Rig, Setup, SimulatedMotors }
+import ./simulator { Machine, Rig, Setup, SimulatedMotors, Trouble }
+import ./tracker { Steps }
 
 // The simulator panics if two arms could have touched.
 fn wake_simulated(described: Description, stride: Stride) -> Tracker {
@@ -46,4 +48,43 @@ test "lost and late calls never cause a collision or a hang" (seed: u8) {
       expect tracker.tracks.all(track => track.state is :resting | :faulty(:silent))
     }
   }
+}
+
+test "whatever troubles the arms have, the report names each of them once" (seed: u64) {
+  var rng = random.new(seed)
+  sculpture = samples.random_sculpture(edit rng, arm_count: 8, travel: 30)
+  var setups = List<Setup>()
+  for _ in sculpture.arms {
+    steps = rng.below(40)
+    troubles: List<Trouble> = [:stalls_after(steps), :silent_after(steps), :dead_switch]
+    setups.push(Setup { trouble: if rng.chance(0.3) { rng.choice(troubles) } else { none } })
+  }
+
+  tracker = wake_simulated(Description { sculpture, setups }, stride: 1 + rng.below(12))
+  text = report.text(tracker, was_interrupted: false)
+  for arm in sculpture.arms { expect text.count("\n  {arm.name} ") == 1 }
+
+  // An arm that's said to be blocked has a blocker.
+  expect not text.contains("past  to")
+}
+
+// The first arm's switch closes at once, wherever it is.
+data FalseSwitch {}
+
+FalseSwitch is Motors {
+  fn turn(self, arm: ArmId, _steps: Steps) -> Motors.turn {
+    _ = tasks.sleep(10ms)
+    if arm == 0 { :hit_switch } else { :finished }
+  }
+}
+
+test "an arm whose switch closes too early blocks all of its travel" with Motors = FalseSwitch {} {
+  described = description.parse("""
+    arm a travel 99 near 50..60 pose 0
+    arm b travel 99 near 80..90 pose 0
+    collide a 90..99 with b 10..20
+    """)
+  text = report.text(wake(described.sculpture, stride: 10, speed: 100), was_interrupted: false)
+  expect text.contains("a  at 0..99   wasn't where it was thought to be")
+  expect text.contains("b  at 70..80  can't get past a to its switch")
 }
