@@ -1,6 +1,8 @@
 // These tests run the real main on a simulated machine.
 import sim
-import server/scenarios { CommandResult, run_command, start_command, wait }
+import server/scenarios { CommandResult, run_command, start_command, wait, write_file }
+
+const aviary: [u8] = embed "../examples/aviary.txt"
 
 const one_arm = "arm heron travel 900 near 200..350 pose 600\n"
 
@@ -84,6 +86,17 @@ test "what happens is told as it happens" with scenarios {
       "7.5s  heron reached its pose",
       "8.5s  wren reached its pose",
     ]
+  })
+}
+
+// One after another, their moves would take about two minutes.
+test "the forty example arms are posed within ten seconds, wherever they start" (seed: u64)
+    with scenarios {
+  sim.set_max_delay(0ms)
+  with_tool(() => {
+    write_file("aviary", aviary)
+    process = start_command("aviary --seed {seed}")
+    expect process.wait_for_exit(10s) == 0
   })
 }
 

@@ -18,9 +18,36 @@ expect_text() {
   grep -qF -- "$2" "$1" || { echo "expected '$2' in $1, but got: $(cat "$1")"; exit 1; }
 }
 
-echo 'arm heron travel 900 near 200..350 pose 600' > one
-expect_exit 0 "$PROGRAM" one --speed 10000
-expect_text out 'In the opening pose: 1 of 1'
+aviary=$(dirname "$0")/../examples/aviary.txt
+
+expect_exit 0 "$PROGRAM" "$aviary" --speed 4000
+expect_text out 'In the opening pose: 40 of 40'
+expect_text err 'to make room'
+
+# A silent arm is given up on by the real clock.
+cat "$aviary" - > troubled <<END
+simulate heron stalling after 120
+simulate owl silent after 300
+END
+expect_exit 1 "$PROGRAM" troubled --speed 4000
+expect_text out 'Stalled: 1 of 40'
+expect_text out 'stopped answering'
+
+# The largest numbers.
+echo 'arm a travel 4294967295 near 0..4294967295 pose 4294967295' > long
+expect_exit 0 "$PROGRAM" long --stride 4294967295 --speed 9223372036854775807
+expect_text out 'a  at 4294967295'
+
+# A row of a thousand, in which each arm has to step aside before the one before it can.
+awk 'BEGIN {
+  print "arm a0 travel 99 near 0..4 pose 50"
+  for (i = 1; i < 1000; i++) {
+    print "arm a" i " travel 99 near 0..4 pose 0"
+    print "collide a" i - 1 " 5..9 with a" i " 0..20"
+  }
+}' > row
+expect_exit 0 "$PROGRAM" row --speed 1000000 --quiet
+expect_text out 'In the opening pose: 1000 of 1000'
 
 expect_exit 2 "$PROGRAM" missing
 expect_text err 'no such file or folder'
