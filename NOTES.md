@@ -25,3 +25,13 @@
 - The search for arms that have to take turns gives up on an arm after 200,000 trial legs. In a very
   crowded sculpture, an arm may then need a hand although some long way exists.
 - A chain of nudges, each making room for the last, is at most 1,000 arms long.
+- A motor counts as silent once a move has taken twice its expected time, and one more second.
+- After a fault, no move starts until those under way have ended and there's a new plan.
+- If a motor's reply contradicts its arm's range, as when a switch closes too early, the arm is
+  taken to be anywhere in its travel. It needs a hand, and isn't moved again.
+- An arm has to press its switch even if its rough range is a single position.
+- An arm that can't reach its switch or its pose stays where it is, unless it's nudged. When a fault
+  leaves room for only one of two arms' poses, the planner picks one, and it may not be the choice
+  that poses the most arms.
+- A description is refused if it has no arms, a line that isn't understood, an opening pose that
+  collides, a simulated position outside the rough range, or two faults for one arm.
