@@ -19,6 +19,10 @@ import ./waking
 claim never uses Motors except [motors.move]
 claim never uses motors.move except [waking.drive]
 
+// The reply to such a move is the only evidence that the tracker gets.
+claim never uses waking.Stage.finish except [waking.drive]
+claim never uses Tracker.finish except [conductor.Conductor.finish]
+
 const exit_not_all_posed: u8 = 1
 const exit_bad_input: u8 = 2
 const exit_report_lost: u8 = 3

@@ -65,6 +65,7 @@ pub fn Tracker.start(edit self, arm: ArmId, steps: Steps) -> Bool {
     @tracks[arm].state == :moving((old @tracks)[arm].range, steps)
   }
 
+  claim @tracks[arm].is_homed == (old @tracks)[arm].is_homed
   claim if not result { @tracks == old @tracks }
   claim only_changed(old self, self, arm)
 
