@@ -1,3 +1,6 @@
+import random { Rng }
+import ./samples
+
 const two_arms = """
   # A comment, and then a blank line.
 
@@ -66,4 +69,38 @@ test mistake_in {
   "collide wren 1 with wren 2"            => "wren can't collide with itself"
   "collide heron 1 with wren 501"         => "501 goes past the end of wren's travel, at 500"
   "collide wren 0..9 with heron 600..700" => "wren and heron would collide in the opening pose"
+}
+
+// Writes the sculpture as a person might: with comments, blank lines, both line endings and single
+// positions, and with each collide line as early as its arms and its order allow.
+fn untidy_text(edit rng: Rng, sculpture: Sculpture) -> Text {
+  var lines = List<Text>(), arms_written = 0
+  for collision in sculpture.collisions {
+    while arms_written <= max(collision.first.arm, collision.second.arm) {
+      lines.push(samples.arm_line(sculpture.arms[arms_written]))
+      arms_written += 1
+    }
+
+    lines.push(samples.collide_line(sculpture, collision))
+  }
+
+  for arm in sculpture.arms[arms_written..] { lines.push(samples.arm_line(arm)) }
+
+  gaps = [" ", "  ", "\t"]
+  endings = ["\n", "\r\n", "\n\n  ", "# collide arm0 1 with arm1 1\n", " #\r\n"]
+  var text = ""
+  for line in lines {
+    text.add(line.replace(" ", gaps[rng.below(gaps.size)]) + endings[rng.below(endings.size)])
+  }
+
+  if rng.chance(0.5) { text.trim_end() } else { text }
+}
+
+// With two arms, a pair has many lines and some repeat. With sixty, far-apart arms collide.
+test "a sculpture that's written out reads back with every arm and collision" (seed: u64) {
+  var rng = random.new(seed)
+  (arm_count, travel) = each((2, 3), (7, 30), (60, max_position))
+  var sculpture = samples.random_sculpture(edit rng, arm_count, travel)
+  sculpture = Sculpture { ..sculpture, collisions: sculpture.collisions + sculpture.collisions }
+  expect parse(untidy_text(edit rng, sculpture)).sculpture == sculpture
 }

@@ -35,3 +35,12 @@ fn random_span(edit rng: Rng, travel: Int, max_width: Int) -> Span {
   low = rng.below(travel - width + 1)
   Span { low, high: low + width }
 }
+
+pub fn arm_line(arm: Arm) -> Text {
+  "arm {arm.name} travel {arm.travel} near {arm.rough_range} pose {arm.pose}"
+}
+
+pub fn collide_line(sculpture: Sculpture, collision: Collision) -> Text {
+  zones = [collision.first, collision.second]
+  "collide " + zones.map(zone => "{sculpture.arms[zone.arm].name} {zone.span}").join(" with ")
+}

@@ -49,6 +49,23 @@ awk 'BEGIN {
 expect_exit 0 "$PROGRAM" row --speed 1000000 --quiet
 expect_text out 'In the opening pose: 1000 of 1000'
 
+# Each of forty arms has sixty lines with a stalled one, and only one of them is in its way. That
+# line has a different place for each arm, and names the stalled arm first or second.
+awk 'BEGIN {
+  print "arm wall travel 99 near 10 pose 0"
+  print "simulate wall stalling after 0"
+  for (i = 0; i < 40; i++) {
+    print "arm a" i " travel 99 near 0 pose 30"
+    for (line = 0; line < 60; line++) {
+      zone = line == 59 - i ? 20 : 40 + line
+      if (i % 2) print "collide a" i " " zone " with wall 10"
+      else print "collide wall 10 with a" i " " zone
+    }
+  }
+}' > walled
+expect_exit 1 "$PROGRAM" walled --speed 4000 --quiet
+expect_text out 'Need a helping hand: 40 of 41'
+
 expect_exit 2 "$PROGRAM" missing
 expect_text err 'no such file or folder'
 
