@@ -35,3 +35,5 @@
   that poses the most arms.
 - A description is refused if it has no arms, a line that isn't understood, an opening pose that
   collides, a simulated position outside the rough range, or two faults for one arm.
+- It's also refused if a comment goes on after a line break other than LF or CR LF, such as a lone
+  CR, since what follows would look like a line of its own and be ignored.

@@ -8,6 +8,9 @@ import ./span { Position, Span, max_position }
 const expected_simulate =
   "expected: simulate NAME at STEPS | stalling after STEPS | silent after STEPS | without switch"
 
+// An editor may start a new line at one of these, although a comment would run on past it.
+const stray_breaks: List<Char> = ['\r', '\u{b}', '\u{c}', '\u{85}', '\u{2028}', '\u{2029}']
+
 // There's a setup for each arm, which only the simulator reads.
 pub data Description { sculpture: Sculpture, setups: List<Setup> }
 
@@ -27,14 +30,22 @@ type Reader {
 pub fn parse(text: Str) -> Description {
   var reader = Reader {}
   for index, line in text.lines() {
-    (content, _) = line.cut('#')
-    reader.add_line(content.words().list()) catch mistake {
+    reader.add_line(words_before_comment(line)) catch mistake {
       fail InvalidLine { number: index + 1, message: mistake.message }
     }
   }
 
   sculpture = Sculpture { arms: reader.arms, collisions: reader.collisions }
   Description { sculpture, setups: reader.setups }
+}
+
+fn words_before_comment(line: Str) -> List<Str> {
+  (content, comment) = line.cut('#')
+  if comment is some(remark) and remark.trim_end().char_list().any(c => stray_breaks.has(c)) {
+    refuse("the comment has a line break that isn't LF or CR LF, and could hide a line")
+  }
+
+  content.words().list()
 }
 
 fn Reader.add_line(edit self, words: [Str]) {

@@ -42,6 +42,13 @@ test "a line that isn't understood is refused" {
     == "expected: collide NAME LOW..HIGH with NAME LOW..HIGH"
 }
 
+test "a comment can't swallow what looks like the next line" {
+  stray = each("\r", "\u{b}", "\u{c}", "\u{85}", "\u{2028}", "\u{2029}")
+  expect mistake_in("# Their wings cross.{stray}collide wren 1 with heron 1")
+    == "the comment has a line break that isn't LF or CR LF, and could hide a line"
+  expect mistake_in("# Nothing follows this one.\r\r\n") == "nothing"
+}
+
 test "an arm can have one simulated position and one fault" {
   text = two_arms + "simulate heron at 350\nsimulate heron silent after 7\n"
   expect parse(text).setups == [Setup { position: 350, trouble: :silent_after(7) }, Setup {}]
