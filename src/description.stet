@@ -26,10 +26,38 @@ type Reader {
   collisions: List<Collision> = [],
   setups: List<Setup> = [],
 }
+  claim every name, id in @ids { id < @arms.size and @arms[id].name == name }
+  claim every id, arm in @arms { @ids.get(arm.name) == id }
 
 pub fn parse(text: Str) -> Description {
+  // The sculpture has just the arms and the collisions that the lines give, in the same order.
+  claim if succeeds {
+    are_arms(lines_of("arm", text.lines()), result.sculpture.arms)
+  }
+
+  claim if succeeds {
+    are_collisions(
+      lines_of("collide", text.lines()),
+      result.sculpture.arms,
+      result.sculpture.collisions,
+    )
+  }
+
+  // No line is passed over, as a misspelled one might be.
+  claim if succeeds {
+    every line in text.lines() { is_known(words_of(line)) }
+  }
+
+  // A name can mean only one arm.
+  claim if succeeds { have_own_names(result.sculpture.arms) }
+
   var reader = Reader {}
-  for index, line in text.lines() {
+  lines = text.lines()
+  for index, line in lines {
+    invariant are_arms(lines_of("arm", lines[..index]), reader.arms)
+    invariant are_collisions(lines_of("collide", lines[..index]), reader.arms, reader.collisions)
+    invariant every done in lines[..index] { is_known(words_of(done)) }
+
     reader.add_line(words_before_comment(line)) catch mistake {
       fail InvalidLine { number: index + 1, message: mistake.message }
     }
@@ -40,6 +68,8 @@ pub fn parse(text: Str) -> Description {
 }
 
 fn words_before_comment(line: Str) -> List<Str> {
+  claim if succeeds { result == words_of(line) }
+
   (content, comment) = line.cut('#')
   if comment is some(remark) and remark.trim_end().char_list().any(c => stray_breaks.has(c)) {
     refuse("the comment has a line break that isn't LF or CR LF, and could hide a line")
@@ -49,6 +79,27 @@ fn words_before_comment(line: Str) -> List<Str> {
 }
 
 fn Reader.add_line(edit self, words: [Str]) {
+  claim if succeeds { is_known(words) }
+  claim if succeeds {
+    if begins_with(words, "arm") {
+      @arms.size == (old @arms).size + 1
+        and @arms[..@arms.size - 1] == old @arms
+        and spells_arm(words, @arms[@arms.size - 1])
+    } else {
+      @arms == old @arms
+    }
+  }
+
+  claim if succeeds {
+    if begins_with(words, "collide") {
+      @collisions.size == (old @collisions).size + 1
+        and @collisions[..@collisions.size - 1] == old @collisions
+        and spells_collision(words, @arms, @collisions[@collisions.size - 1])
+    } else {
+      @collisions == old @collisions
+    }
+  }
+
   match words {
     [] => {}
     ["arm", name, "travel", travel, "near", near, "pose", pose] =>
@@ -110,6 +161,8 @@ fn Reader.set_trouble(edit self, name: Str, trouble: Trouble) {
 }
 
 fn Reader.zone(self, name: Str, text: Str) -> Zone {
+  claim if succeeds { spells_zone(name, text, @arms, result) }
+
   arm = @id_of(name)
   span = parse_span(text)
   check_within_travel(span, name, @arms[arm].travel)
@@ -128,6 +181,8 @@ fn check_within_travel(span: Span, name: Str, travel: Position) {
 
 // Reads LOW..HIGH, or a single position.
 fn parse_span(text: Str) -> Span {
+  claim if succeeds { spells_span(text, result) }
+
   (first, last) = text.cut_text("..")
   low = parse_position(first)
   high = parse_position(last else first)
@@ -136,6 +191,8 @@ fn parse_span(text: Str) -> Span {
 }
 
 fn parse_position(text: Str) -> Position {
+  claim if succeeds { spells_number(text, result) }
+
   if text.parse_digits(10) is some(number) and Position.of(number) is some(position) {
     return position
   }
@@ -144,3 +201,68 @@ fn parse_position(text: Str) -> Position {
 }
 
 fn refuse(message: Str) -> never { fail Mistake { message } }
+
+// The rest of this file defines the words that the claims use.
+
+spec fn words_of(line: [u8]) -> [List<u8>] { line.cut('#').0.word_list() }
+
+spec fn begins_with(words: [List<u8>], keyword: [u8]) -> Bool {
+  words.size > 0 and words[0] == keyword
+}
+
+spec fn is_known(words: [List<u8>]) -> Bool {
+  words.size == 0
+    or begins_with(words, "arm")
+    or begins_with(words, "collide")
+    or begins_with(words, "simulate")
+}
+
+spec fn lines_of(keyword: [u8], lines: [Str]) -> [Str] {
+  lines.filter(line => begins_with(words_of(line), keyword))
+}
+
+spec fn spells_number(word: [u8], number: Int) -> Bool { word.parse_digits(10) == number }
+
+spec fn spells_span(word: [u8], span: Span) -> Bool {
+  dots = first_split_index(word, "..", 0)
+  if dots < 0 {
+    spells_number(word, span.low) and span.high == span.low
+  } else {
+    spells_number(word[..dots], span.low) and spells_number(word[dots + 2..], span.high)
+  }
+}
+
+// arm NAME travel STEPS near LOW..HIGH pose STEPS
+spec fn spells_arm(words: [List<u8>], arm: Arm) -> Bool {
+  words.size == 8
+    and words[1] == arm.name
+    and spells_number(words[3], arm.travel)
+    and spells_span(words[5], arm.rough_range)
+    and spells_number(words[7], arm.pose)
+}
+
+spec fn spells_zone(name: [u8], span: [u8], arms: [Arm], zone: Zone) -> Bool {
+  zone.arm < arms.size and arms[zone.arm].name == name and spells_span(span, zone.span)
+}
+
+// collide NAME LOW..HIGH with NAME LOW..HIGH
+spec fn spells_collision(words: [List<u8>], arms: [Arm], collision: Collision) -> Bool {
+  words.size == 6
+    and spells_zone(words[1], words[2], arms, collision.first)
+    and spells_zone(words[4], words[5], arms, collision.second)
+}
+
+spec fn are_arms(lines: [Str], arms: [Arm]) -> Bool {
+  arms.size == lines.size and every at, line in lines { spells_arm(words_of(line), arms[at]) }
+}
+
+spec fn are_collisions(lines: [Str], arms: [Arm], collisions: [Collision]) -> Bool {
+  collisions.size == lines.size
+    and every at, line in lines { spells_collision(words_of(line), arms, collisions[at]) }
+}
+
+spec fn have_own_names(arms: [Arm]) -> Bool {
+  every id, arm in arms {
+    every earlier in 0..id { arms[earlier].name != arm.name }
+  }
+}
