@@ -30,8 +30,11 @@ pub type Conductor {
   moves_under_way: Size = 0,
   is_plan_spoiled: Bool = false,
 }
+  claim every method { @tracker.sculpture == old @tracker.sculpture }
 
 pub fn Conductor.new(take sculpture: Sculpture, stride: Stride) -> Conductor {
+  claim result.tracker.sculpture == sculpture
+
   hazards = sculpture.hazards()
   var conductor = Conductor { tracker: Tracker.new(sculpture), hazards, stride }
   conductor.make_plan()

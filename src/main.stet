@@ -11,6 +11,7 @@ import ./description { Description }
 import ./motors { Motors, Speed }
 import ./progress { Commentary, Progress }
 import ./report
+import ./sculpture { Sculpture }
 import ./simulator { Machine, Rig, SimulatedMotors }
 import ./tracker { Tracker }
 import ./waking
@@ -22,6 +23,18 @@ claim never uses motors.move except [waking.drive]
 // The reply to such a move is the only evidence that the tracker gets.
 claim never uses waking.Stage.finish except [waking.drive]
 claim never uses Tracker.finish except [conductor.Conductor.finish]
+
+// The tracker and the simulator are both given the whole sculpture that was read.
+claim before description.parse(text) {
+  any io.Reader.read_all(_, _) returned bytes { bytes == text.bytes }
+}
+
+claim before Tracker.new(sculpture) { is_described(sculpture) }
+claim before Machine.new(sculpture, _, _) { is_described(sculpture) }
+
+spec fn is_described(sculpture: Sculpture) -> Bool {
+  any description.parse(_) returned described { described.sculpture == sculpture }
+}
 
 const exit_not_all_posed: u8 = 1
 const exit_bad_input: u8 = 2

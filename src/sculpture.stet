@@ -27,6 +27,15 @@ pub data Hazard { own: Span, neighbor: Zone }
 
 // Returns each arm's hazards, in the order of the arms.
 pub fn Sculpture.hazards(self) -> List<List<Hazard>> {
+  claim result.size == @arms.size
+
+  // Both arms see every collision.
+  claim every collision in @collisions {
+    Collision { first, second } = collision
+    result[first.arm].has(Hazard { own: first.span, neighbor: second })
+      and result[second.arm].has(Hazard { own: second.span, neighbor: first })
+  }
+
   var hazards = List.filled(@arms.size, List<Hazard>())
   for collision in @collisions {
     Collision { first, second } = collision

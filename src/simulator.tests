@@ -1,4 +1,5 @@
 import sim
+import tasks
 import ./description
 
 // Both arms start at 50, and collide if both are at 20.
@@ -56,4 +57,28 @@ test "arms whose paths cross collide, unless the first has finished" {
 
   machine.end_move(0)
   expect not machine.could_touch_neighbor(1)
+}
+
+// Makes the moves of arms a and b at the same time.
+fn stops_the_program(extra_line: Str, a_steps: Steps, b_steps: Steps, a_is_first: Bool) -> Bool {
+  moves: List<(ArmId, Steps)> = [(0, a_steps), (1, b_steps)]
+  tasks.isolated(() => {
+    var machine = machine_with(extra_line)
+    for (arm, steps) in if a_is_first { moves } else { moves.reversed() } {
+      _ = machine.begin_move(arm, steps)
+    }
+  }) catch tasks.StopReport(_) {
+    return true
+  }
+
+  false
+}
+
+test "a collision stops the program, whichever arm arrives last" {
+  sim.allow_panics(2)
+  a_is_first = each(true, false)
+  expect stops_the_program("", -30, -30, a_is_first)
+  expect not stops_the_program("", -29, -30, a_is_first)
+  expect not stops_the_program("", -30, -29, a_is_first)
+  expect stops_the_program("collide b 60 with a 70", 20, 10, a_is_first)
 }

@@ -50,7 +50,10 @@ pub type Tracker { pub readonly sculpture: Sculpture, pub readonly tracks: List<
     }
   }
 
+  claim every method { @sculpture == old @sculpture }
+
 pub fn Tracker.new(take sculpture: Sculpture) -> Tracker {
+  claim result.sculpture == sculpture
   claim every arm, track in result.tracks { is_as_found(track, result.sculpture.arms[arm]) }
 
   tracks = sculpture.arms.map(arm => Track { range: arm.rough_range })
