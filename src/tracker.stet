@@ -52,6 +52,9 @@ pub type Tracker { pub readonly sculpture: Sculpture, pub readonly tracks: List<
 
   claim every method { @sculpture == old @sculpture }
 
+  // An arm with a fault blocks the same range for good.
+  claim every method { keeps_faults(old self, self) }
+
 pub fn Tracker.new(take sculpture: Sculpture) -> Tracker {
   claim result.sculpture == sculpture
   claim every arm, track in result.tracks { is_as_found(track, result.sculpture.arms[arm]) }
@@ -110,16 +113,38 @@ pub fn Tracker.finish(edit self, arm: ArmId, reply: Reply) {
     }
   }
 
+  // After a reply that can't be true of any position in its range, the arm might be anywhere.
+  claim if (old @tracks)[arm].state is :moving(from, steps) and is_impossible(from, steps, reply) {
+    @tracks[arm].state == :faulty(:lost)
+      and @tracks[arm].range.low == 0
+      and @tracks[arm].range.high == @sculpture.arms[arm].travel
+      and not @tracks[arm].is_homed
+  }
+
   // Without evidence, the arm goes on blocking its whole sweep, and is never moved again.
   claim if reply is :stalled | :no_answer {
     @tracks[arm].range == (old @tracks)[arm].range and @tracks[arm].state is :faulty(_)
   }
 
+  claim (@tracks[arm].state == :faulty(:stalled)) == (reply == :stalled)
+  claim (@tracks[arm].state == :faulty(:silent)) == (reply == :no_answer)
+  claim @tracks[arm].state is not :moving(..)
+
   // Only the switch can home an arm.
+  claim if @tracks[arm].state != :faulty(:lost) {
+    @tracks[arm].is_homed == ((old @tracks)[arm].is_homed or reply == :hit_switch)
+  }
+
   claim if @tracks[arm].is_homed { (old @tracks)[arm].is_homed or reply == :hit_switch }
 
   track = @tracks[arm]
   :moving(from, steps) = track.state else panic("the arm isn't moving")
+
+  // Each reply that's believed below is true of an arm that started at one end of its range.
+  prove if reply is :stalled | :no_answer { can_happen(from.low, steps, reply, from.low) }
+  prove if from.high + steps >= 0 { can_happen(from.high, steps, :finished, from.high + steps) }
+  prove if from.low + steps <= 0 { can_happen(from.low, steps, :hit_switch, 0) }
+
   @tracks[arm] = match reply {
     :finished if from.high + steps >= 0 => Track {
       range: Span { low: max(0, from.low + steps), high: from.high + steps },
@@ -148,6 +173,12 @@ spec fn can_happen(start: Int, steps: Int, reply: Reply, end: Int) -> Bool {
     :finished => end == start + steps
     :hit_switch => steps < 0 and end == 0
     :stalled | :no_answer => true
+  }
+}
+
+spec fn is_impossible(from: Span, steps: Int, reply: Reply) -> Bool {
+  every start in from.low..=from.high {
+    every end in 0..=max_position { not can_happen(start, steps, reply, end) }
   }
 }
 
@@ -194,6 +225,12 @@ spec fn may_start(tracker: Tracker, arm: ArmId, steps: Int) -> Bool {
           and reaches(low, high, second)
           and might_be_in(tracker.tracks, first))
     }
+}
+
+pub spec fn keeps_faults(before: Tracker, after: Tracker) -> Bool {
+  every arm, track in before.tracks {
+    if track.state is :faulty(_) { after.tracks.get(arm) == track }
+  }
 }
 
 spec fn only_changed(before: Tracker, after: Tracker, arm: ArmId) -> Bool {

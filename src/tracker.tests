@@ -75,3 +75,22 @@ test "after an impossible reply, an arm might be anywhere" {
   tracker.finish(heron, reply)
   expect tracker.range(heron) == "0..900" and tracker.tracks[heron].state == :faulty(:lost)
 }
+
+test "a reply leaves just the positions that it could be true of, or else the whole travel" {
+  low = each(0..4)
+  high = low + each(0..3)
+  steps = each(-7, -6, -5, -4, -3, -2, -1, 1, 2)
+  reply = each(Reply.finished, :hit_switch)
+  var tracker = Tracker.new(description.parse("arm a travel 9 near {low}..{high} pose 0").sculpture)
+  expect tracker.start(0, steps)
+  tracker.finish(0, reply)
+
+  var ends = List<Int>()
+  for start in low..=high {
+    if reply is :finished and start + steps >= 0 { ends.push(start + steps) }
+    if reply is :hit_switch and start + steps <= 0 { ends.push(0) }
+  }
+
+  expect tracker.tracks[0].range == Span { low: ends.min() else 0, high: ends.max() else 9 }
+  expect tracker.tracks[0].state == if ends.is_empty() { :faulty(:lost) } else { :resting }
+}
