@@ -7,7 +7,7 @@ import ./draft { Leg, Place }
 import ./planner
 import ./sculpture { ArmId, Hazard, Sculpture }
 import ./span { Span, max_position }
-import ./tracker { Fault, Reply, Steps, Tracker }
+import ./tracker { Fault, Reply, Steps, Tracker, keeps_faults, learns_nothing, only_changed }
 
 // The most steps in one move.
 pub type Stride = Int where 1 <= it <= max_position
@@ -32,6 +32,10 @@ pub type Conductor {
 }
   claim every method { @tracker.sculpture == old @tracker.sculpture }
 
+  // What the tracker knows is never thrown away or replaced, as by a new plan.
+  claim every method { keeps_faults(old @tracker, @tracker) }
+  claim every method except [finish] { learns_nothing(old @tracker, @tracker) }
+
 pub fn Conductor.new(take sculpture: Sculpture, stride: Stride) -> Conductor {
   claim result.tracker.sculpture == sculpture
 
@@ -45,6 +49,15 @@ pub fn Conductor.new(take sculpture: Sculpture, stride: Stride) -> Conductor {
 pub fn Conductor.next_cue(edit self, arm: ArmId) -> Cue {
   // Every move that's handed out is one that the tracker allowed.
   claim if result is :go(steps) { Tracker.start(arm: arm, steps: steps) returned true }
+
+  // Its sweep stays reserved, and nothing is reserved without a move.
+  claim if result is :go(steps) {
+    @tracker.tracks[arm].state == :moving((old @tracker).tracks[arm].range, steps)
+  } else {
+    @tracker == old @tracker
+  }
+
+  claim only_changed(old @tracker, @tracker, arm)
 
   if @legs_left == 0 { return :done }
   if @is_plan_spoiled { return :wait }
@@ -60,6 +73,8 @@ pub fn Conductor.next_cue(edit self, arm: ArmId) -> Cue {
 
 pub fn Conductor.finish(edit self, arm: ArmId, reply: Reply) -> Event? {
   claim before Tracker.finish(_, finished, told) { finished == arm and told == reply }
+  claim Tracker.finish.calls.size == 1
+  claim only_changed(old @tracker, @tracker, arm)
 
   @tracker.finish(arm, reply)
   @moves_under_way -= 1

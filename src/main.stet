@@ -23,6 +23,10 @@ claim never uses motors.move except [waking.drive]
 // The reply to such a move is the only evidence that the tracker gets.
 claim never uses waking.Stage.finish except [waking.drive]
 claim never uses Tracker.finish except [conductor.Conductor.finish]
+claim never uses conductor.Conductor.finish except [waking.drive]
+
+// There's one tracker for the whole run.
+claim before Tracker.new(_) { Tracker.new never called }
 
 // The tracker and the simulator are both given the whole sculpture that was read.
 claim before description.parse(text) {

@@ -21,12 +21,13 @@ pub fn time_limit(steps: Int, speed: Speed) -> Duration { time_for(steps, speed)
 // Makes one move, and gives up on the motor if it takes too long. A cancel doesn't cut that short,
 // since only the reply can say where the arm stopped.
 pub fn move(arm: ArmId, steps: Steps, speed: Speed) -> Reply {
-  claim Motors.turn.calls.size <= 1
+  claim Motors.turn.calls.size == 1
   claim before Motors.turn(turned, by_steps) { turned == arm and by_steps == steps }
 
-  // Only the motor's own word counts as evidence.
-  claim if result == :finished { Motors.turn returned :finished }
-  claim if result == :hit_switch { Motors.turn returned :hit_switch }
+  // Only the motor's own word counts as evidence, and it's always passed on.
+  claim (result == :finished) == (Motors.turn returned :finished)
+  claim (result == :hit_switch) == (Motors.turn returned :hit_switch)
+  claim (result == :stalled) == (Motors.turn returned :stalled)
 
   match tasks.uncanceled(time_limit(steps, speed), () => Motors.turn(arm, steps)) {
     :finished => :finished

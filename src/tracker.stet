@@ -55,6 +55,9 @@ pub type Tracker { pub readonly sculpture: Sculpture, pub readonly tracks: List<
   // An arm with a fault blocks the same range for good.
   claim every method { keeps_faults(old self, self) }
 
+  // Only a reply can shrink a range, or home an arm.
+  claim every method except [finish] { learns_nothing(old self, self) }
+
 pub fn Tracker.new(take sculpture: Sculpture) -> Tracker {
   claim result.sculpture == sculpture
   claim every arm, track in result.tracks { is_as_found(track, result.sculpture.arms[arm]) }
@@ -74,6 +77,15 @@ pub fn Tracker.start(edit self, arm: ArmId, steps: Steps) -> Bool {
   claim @tracks[arm].is_homed == (old @tracks)[arm].is_homed
   claim if not result { @tracks == old @tracks }
   claim only_changed(old self, self, arm)
+
+  // Wherever in their ranges the arms really are, this one can't hit another or overrun its travel.
+  claim if result {
+    every start in (old @tracks)[arm].range.low..=(old @tracks)[arm].range.high {
+      every position: Int {
+        if can_pass(start, steps, position) { is_harmless(self, arm, position) }
+      }
+    }
+  }
 
   from = @tracks[arm].range
   if @tracks[arm].state is not :resting { return false }
@@ -227,13 +239,41 @@ spec fn may_start(tracker: Tracker, arm: ArmId, steps: Int) -> Bool {
     }
 }
 
+// Whether the arm can be at this position, whichever positions in their ranges the others are at.
+spec fn is_harmless(tracker: Tracker, arm: ArmId, position: Int) -> Bool {
+  arm < tracker.tracks.size
+    and position <= tracker.sculpture.arms[arm].travel
+    and every collision in tracker.sculpture.collisions {
+      not could_hit(tracker.tracks, arm, position, collision.first, collision.second)
+        and not could_hit(tracker.tracks, arm, position, collision.second, collision.first)
+    }
+}
+
+spec fn could_hit(tracks: [Track], arm: ArmId, position: Int, own: Zone, other: Zone) -> Bool {
+  own.arm == arm
+    and own.span.low <= position <= own.span.high
+    and tracks.get(other.arm) is some(neighbor)
+    and any at in neighbor.range.low..=neighbor.range.high {
+      other.span.low <= at <= other.span.high
+    }
+}
+
 pub spec fn keeps_faults(before: Tracker, after: Tracker) -> Bool {
   every arm, track in before.tracks {
     if track.state is :faulty(_) { after.tracks.get(arm) == track }
   }
 }
 
-spec fn only_changed(before: Tracker, after: Tracker, arm: ArmId) -> Bool {
+pub spec fn learns_nothing(before: Tracker, after: Tracker) -> Bool {
+  every arm, track in before.tracks {
+    after.tracks.get(arm) is some(later)
+      and later.range.low <= track.range.low
+      and later.range.high >= track.range.high
+      and later.is_homed == track.is_homed
+  }
+}
+
+pub spec fn only_changed(before: Tracker, after: Tracker, arm: ArmId) -> Bool {
   after.sculpture == before.sculpture
     and every other, track in before.tracks { other == arm or after.tracks.get(other) == track }
 }
