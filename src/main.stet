@@ -88,6 +88,23 @@ fn report_error(exit_code: u8, message: Str) -> u8 {
 }
 
 fn main() -> u8 {
+  // Apart from --help, 0 means that every arm is posed and that the report was written.
+  claim if result == 0 {
+    cli.read<Options> failed _
+      or (io.write_stdout returned _
+        and any waking.wake(_, _, _) returned tracker { report.has_every_arm_posed(tracker) })
+  }
+
+  // Once the report is written, the exit code says only whether every arm is posed.
+  claim not (io.write_stdout returned _) or any waking.wake(_, _, _) returned tracker {
+    result == if report.has_every_arm_posed(tracker) { 0 } else { 1 }
+  }
+
+  // The report is about that same run.
+  claim before report.text(reported, _) {
+    any waking.wake(_, _, _) returned tracker { tracker == reported }
+  }
+
   options = cli.read<Options>("wake") catch e { return cli.report(e) }
   described = load(options.file) catch e { return report_error(exit_bad_input, e.message) }
 

@@ -12,11 +12,8 @@ pub table Outcome | heading: Str {
 }
 
 pub fn outcome_of(track: Track, arm: Arm) -> Outcome {
-  claim (result == :posed)
-    == (track.state == :resting
-      and track.is_homed
-      and track.range.low == arm.pose
-      and track.range.high == arm.pose)
+  claim (result == :posed) == is_posed(track, arm)
+  claim (result == :stalled) == (track.state == :faulty(:stalled))
 
   match track.state {
     :resting if track.is_homed and track.range == Span.at(arm.pose) => :posed
@@ -26,6 +23,8 @@ pub fn outcome_of(track: Track, arm: Arm) -> Outcome {
 }
 
 pub fn is_all_posed(tracker: Tracker) -> Bool {
+  claim result == has_every_arm_posed(tracker)
+
   arms_with(tracker, :posed).size == tracker.tracks.size
 }
 
@@ -43,6 +42,11 @@ pub fn text(tracker: Tracker, was_interrupted: Bool) -> Text {
 }
 
 fn arms_with(tracker: Tracker, outcome: Outcome) -> List<ArmId> {
+  // So each arm is in one section of the report, and is there just once.
+  claim result == range_list(0, tracker.tracks.size).filter(id => {
+    outcome_of(tracker.tracks[id], tracker.sculpture.arms[id]) == outcome
+  })
+
   var arms = List<ArmId>()
   for id, track in tracker.tracks {
     if outcome_of(track, tracker.sculpture.arms[id]) == outcome { arms.push(id) }
@@ -82,4 +86,17 @@ fn why_stuck(track: Track, layout: Draft, id: ArmId, was_interrupted: Bool) -> T
 
 fn names(layout: Draft, arms: [ArmId]) -> Text {
   arms.map(arm => layout.sculpture.arms[arm].name).join(", ")
+}
+
+// The rest of this file defines the words that the claims use.
+
+spec fn is_posed(track: Track, arm: Arm) -> Bool {
+  track.state == :resting
+    and track.is_homed
+    and track.range.low == arm.pose
+    and track.range.high == arm.pose
+}
+
+pub spec fn has_every_arm_posed(tracker: Tracker) -> Bool {
+  every id, arm in tracker.sculpture.arms { is_posed(tracker.tracks[id], arm) }
 }

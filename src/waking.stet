@@ -14,6 +14,10 @@ const move_ended = tasks.Notify.new()
 // Returns what's known of the arms once nothing more can be done. After a cancel, it lets the moves
 // that are under way end, and starts no more.
 pub fn wake(sculpture: Sculpture, stride: Stride, speed: Speed) -> Tracker {
+  // The result is the conductor's own tracker, and nothing moves after it's taken.
+  claim any Conductor.snapshot(_) returned tracker { tracker == result }
+  claim before motors.move(_, _, _) { Conductor.snapshot never called }
+
   with Stage = Conductor.new(sculpture, stride) {
     tasks.each_index(sculpture.arms.size, arm => drive(arm, speed))
     Stage.snapshot()

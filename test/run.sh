@@ -69,5 +69,15 @@ expect_text out 'Need a helping hand: 40 of 41'
 expect_exit 2 "$PROGRAM" missing
 expect_text err 'no such file or folder'
 
+printf 'arm \377 travel 9 near 0 pose 0\n' > binary
+expect_exit 2 "$PROGRAM" binary
+expect_text err "isn't UTF-8"
+
+# Every arm is posed, but nobody is told.
+if [ -w /dev/full ]; then
+  expect_exit 3 sh -c '"$0" "$1" --speed 40000 --quiet > /dev/full' "$PROGRAM" "$aviary"
+  expect_text err 'the report was lost'
+fi
+
 expect_exit 0 "$PROGRAM" --help
 expect_text out usage
