@@ -1,7 +1,8 @@
-import random
+import random { Rng }
 import ./description
 import ./samples
 import ./sculpture { Sculpture }
+import ./tracker { Reply }
 
 // The plan for a sculpture, with a word such as "a>0" for each leg.
 fn plan_for(text: Str) -> Text {
@@ -156,7 +157,7 @@ fn every_arrangement(tracker: Tracker) -> List<List<Belief>> {
   first = tracker.tracks.map(track => Belief {
     low: track.range.low,
     high: track.range.high,
-    is_homed: false,
+    is_homed: track.is_homed,
   })
 
   var found: List<List<Belief>> = [first], seen = Set.of(found), visited = 0
@@ -197,11 +198,8 @@ fn posed_arms(sculpture: Sculpture, beliefs: [Belief]) -> Set<ArmId> {
   posed
 }
 
-fn expect_nothing_missed(seed: Int, with_stall: Bool) {
-  var rng = random.new(seed)
-  sculpture = samples.random_sculpture(edit rng, arm_count: 3, travel: 7)
-  var tracker = Tracker.new(sculpture)
-  if with_stall and tracker.start(0, -1) { tracker.finish(0, :stalled) }
+fn expect_nothing_missed(tracker: Tracker) {
+  sculpture = tracker.sculpture
   possible = every_arrangement(tracker)
 
   var planned = copy possible[0]
@@ -231,6 +229,44 @@ fn expect_nothing_missed(seed: Int, with_stall: Bool) {
 test "with three arms, no safe sequence of steps could home or pose one more" {
   set_time_limit(120s)
   for seed in 0..1000 {
-    for with_stall in [false, true] { expect_nothing_missed(seed, with_stall) }
+    var rng = random.new(seed)
+    var tracker = Tracker.new(samples.random_sculpture(edit rng, arm_count: 3, travel: 7))
+    expect_nothing_missed(tracker)
+    if tracker.start(0, -1) {
+      tracker.finish(0, :stalled)
+      expect_nothing_missed(tracker)
+    }
   }
+}
+
+// A run that's partway through, with some arms homed or moved, and some stalled, silent or lost.
+fn partway_through(edit rng: Rng, sculpture: Sculpture) -> Tracker {
+  var tracker = Tracker.new(sculpture)
+  for _ in 0..rng.below(10 * sculpture.arms.size) {
+    arm = rng.below(sculpture.arms.size)
+    steps = if rng.chance(0.6) { -1 - rng.below(3) } else { 1 + rng.below(3) }
+    reaches_switch = tracker.tracks[arm].range.low + steps <= 0
+    if not tracker.start(arm, steps) { continue }
+
+    reply: Reply = match rng.below(100) {
+      0 | 1 => :stalled
+      2 => :no_answer
+      3 => :hit_switch
+      else => if reaches_switch { :hit_switch } else { :finished }
+    }
+
+    tracker.finish(arm, reply)
+  }
+
+  tracker
+}
+
+// The model's work grows exponentially with the arms, so more of them get shorter travels.
+test "nor could it with four to six arms, from the start or partway through" (seed: u64) {
+  set_time_limit(120s)
+  var rng = random.new(seed)
+  (arm_count, travel) = each((4, 5), (5, 4), (6, 3))
+  expect_nothing_missed(
+    partway_through(edit rng, samples.random_sculpture(edit rng, arm_count, travel))
+  )
 }
