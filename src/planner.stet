@@ -22,13 +22,24 @@ table Tactic        | waits_its_turn: Bool {
   search            | false
 }
 
+const quick_tactics = Tactic.all.filter(tactic => tactic is not :search)
+
 pub fn plan(tracker: Tracker) -> List<Leg> {
   var draft = Draft.new(tracker)
-  for goal in Goal.all {
-    while Tactic.all.any(tactic => add_wave(edit draft, goal, tactic)) {}
-  }
+  _ = pursue(edit draft, :switch, Tactic.all)
+
+  // Posing may clear the way for an arm that the search gave up on homing. Each time around homes
+  // one more, so this ends.
+  while pursue(edit draft, :pose, Tactic.all) and pursue(edit draft, :switch, quick_tactics) {}
 
   without_detours(draft)
+}
+
+// Brings all the arms that it can to the goal, and returns false if there were none.
+fn pursue(edit draft: Draft, goal: Goal, tactics: [Tactic]) -> Bool {
+  start = draft.legs.size
+  while tactics.any(tactic => add_wave(edit draft, goal, tactic)) {}
+  draft.legs.size > start
 }
 
 // Errands are planned one by one, so an arm may be sent somewhere and then straight on, or back.

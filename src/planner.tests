@@ -129,6 +129,33 @@ test "an arm doesn't go out and back for nothing" {
     == "a>0 b>0 b>21 a>90 b>60"
 }
 
+// The search gives up on homing c. Its way is clear once the others are posed.
+test "an arm that was given up on is tried again after the others have moved" {
+  legs = plan_for("""
+    arm a travel 12 near 1..4 pose 1
+    arm b travel 12 near 8..10 pose 7
+    arm c travel 12 near 10..11 pose 4
+    arm d travel 12 near 1..3 pose 12
+    arm e travel 12 near 6..9 pose 3
+    arm f travel 12 near 8..10 pose 8
+    collide e 6..11 with c 6..9
+    collide d 0..1 with c 1..7
+    collide e 0..5 with d 1..2
+    collide e 1 with f 0..1
+    collide c 1..7 with b 0..3
+    collide a 10..11 with f 3..9
+    collide b 11 with a 4..8
+    collide c 1..4 with a 8..12
+    collide c 1..4 with a 9..10
+    collide d 5..10 with b 6..8
+    collide d 6 with a 0..2
+    collide d 2..7 with e 4..5
+    collide e 7 with c 6..7
+    collide d 6..11 with f 8
+    """)
+  expect legs.ends_with("c>0 c>4")
+}
+
 // A slow, plain model, which tries every safe sequence of single steps.
 data Belief { low: Int, high: Int, is_homed: Bool }
 
