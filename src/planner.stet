@@ -92,7 +92,7 @@ fn attempt(edit draft: Draft, arm: ArmId, goal: Goal, tactic: Tactic) -> Bool {
   match tactic {
     :go_straight => draft.try_send(arm, target_of(draft, arm, goal))
     :nudge | :nudge_out_of_turn => nudging.carry_out(edit draft, errand_for(draft, arm, goal))
-    :search => search.carry_out(edit draft, errand_for(draft, arm, goal))
+    :search => search.carry_out(edit draft, errand_for(draft, arm, goal)) is :found
   }
 }
 

@@ -179,15 +179,17 @@ fn after_step(belief: Belief, step: Int) -> Belief {
   Belief { low: max(belief.low + step, 0), high, is_homed: belief.is_homed or high == 0 }
 }
 
-fn every_arrangement(tracker: Tracker) -> List<List<Belief>> {
-  sculpture = tracker.sculpture
-  first = tracker.tracks.map(track => Belief {
+fn beliefs_of(tracker: Tracker) -> List<Belief> {
+  tracker.tracks.map(track => Belief {
     low: track.range.low,
     high: track.range.high,
     is_homed: track.is_homed,
   })
+}
 
-  var found: List<List<Belief>> = [first], seen = Set.of(found), visited = 0
+fn every_arrangement(tracker: Tracker) -> List<List<Belief>> {
+  sculpture = tracker.sculpture
+  var found: List<List<Belief>> = [beliefs_of(tracker)], seen = Set.of(found), visited = 0
   while visited < found.size {
     beliefs = copy found[visited]
     visited += 1
@@ -225,12 +227,11 @@ fn posed_arms(sculpture: Sculpture, beliefs: [Belief]) -> Set<ArmId> {
   posed
 }
 
-fn expect_nothing_missed(tracker: Tracker) {
+// Follows the plan, and checks that each leg is safe.
+fn after_plan(tracker: Tracker, legs: [Leg]) -> List<Belief> {
   sculpture = tracker.sculpture
-  possible = every_arrangement(tracker)
-
-  var planned = copy possible[0]
-  for leg in plan(tracker) {
+  var planned = beliefs_of(tracker)
+  for leg in legs {
     before = planned[leg.arm]
     end = leg.end()
     expect is_safe(
@@ -243,6 +244,14 @@ fn expect_nothing_missed(tracker: Tracker) {
     planned[leg.arm] = Belief { low: end.range.low, high: end.range.high, is_homed: end.is_homed }
   }
 
+  planned
+}
+
+fn expect_nothing_missed(tracker: Tracker) {
+  sculpture = tracker.sculpture
+  possible = every_arrangement(tracker)
+
+  planned = after_plan(tracker, plan(tracker))
   expect possible.has(planned)
   posed = posed_arms(sculpture, planned)
   for beliefs in possible {
@@ -296,4 +305,37 @@ test "nor could it with four to six arms, from the start or partway through" (se
   expect_nothing_missed(
     partway_through(edit rng, samples.random_sculpture(edit rng, arm_count, travel))
   )
+}
+
+// Returns how many arms the plan leaves out, in a sculpture that has a way for all of them.
+fn count_left_out(sculpture: Sculpture) -> Int {
+  tracker = Tracker.new(sculpture)
+  legs = plan(tracker)
+  var draft = Draft.new(tracker)
+  for leg in legs { expect draft.try_send(leg.arm, leg.target) }
+
+  // The only excuse is that the search ran out of tries.
+  for goal in Goal.all {
+    for arm in 0..sculpture.arms.size {
+      if not is_pending(draft, arm, goal) { continue }
+      var retried = copy draft
+      expect not attempt(edit retried, arm, goal, :nudge)
+      expect search.carry_out(edit retried, errand_for(draft, arm, goal)) != :no_way
+    }
+  }
+
+  sculpture.arms.size - posed_arms(sculpture, after_plan(tracker, legs)).size
+}
+
+// The seeds are fixed so that the count can be. It's what the search's limit costs today.
+test "in crowded sculptures that have a way, only the search's limit leaves an arm out" {
+  set_time_limit(120s)
+  (arm_count, reach, most_left_out) = each((4, 3, 0), (8, 7, 1), (40, 1, 0), (40, 2, 6))
+  var left_out = 0
+  for seed in 0..25 {
+    var rng = random.new(seed)
+    left_out += count_left_out(samples.solvable_sculpture(edit rng, arm_count, travel: 12, reach))
+  }
+
+  expect left_out <= most_left_out
 }

@@ -44,3 +44,52 @@ pub fn collide_line(sculpture: Sculpture, collision: Collision) -> Text {
   zones = [collision.first, collision.second]
   "collide " + zones.map(zone => "{sculpture.arms[zone.arm].name} {zone.span}").join(" with ")
 }
+
+// One move of a dance: where each arm might be while it's made.
+type Frame = List<Span>
+
+// A sculpture in which every arm can be homed and posed, though often only by taking turns. The
+// arms first do a random dance, and then collisions are packed wherever it didn't go. Arms only
+// collide if they're at most `reach` places apart.
+pub fn solvable_sculpture(edit rng: Rng, arm_count: Int, travel: Int, reach: Int) -> Sculpture {
+  rough_ranges = List.filled_by(arm_count, _ => random_span(edit rng, travel, travel / 4))
+  frames = dance(edit rng, rough_ranges, travel)
+  arms = List.filled_by(arm_count, id => Arm {
+    name: "arm{id}",
+    travel,
+    rough_range: rough_ranges[id],
+    pose: frames[frames.size - 1][id].low,
+  })
+
+  var collisions = List<Collision>()
+  for _ in 0..30 * arm_count {
+    first = random_zone(edit rng, arm_count, travel)
+    neighbor = (first.arm + 1 + rng.below(reach)) % arm_count
+    second = Zone { arm: neighbor, span: random_span(edit rng, travel, max_width: travel / 2) }
+    is_used = frames.any(frame => {
+      [first, second].all(zone => zone.span.overlaps(frame[zone.arm]))
+    })
+
+    if first.arm != second.arm and not is_used { collisions.push(Collision { first, second }) }
+  }
+
+  Sculpture { arms, collisions }
+}
+
+// Moves one arm at a time until all have been to their switches, and then for a while longer. In
+// the last frame they're at rest.
+fn dance(edit rng: Rng, rough_ranges: [Span], travel: Int) -> List<Frame> {
+  var ranges = copy rough_ranges, frames = List<Frame>(), turns = List<(Int, Bool)>()
+  for arm in 0..ranges.size { turns.extend([(arm, true), (arm, false), (arm, false)]) }
+  rng.shuffle(edit turns)
+  for (arm, is_homing) in turns {
+    width = ranges[arm].high - ranges[arm].low
+    low = rng.below(travel - width + 1)
+    end = if is_homing { Span.at(0) } else { Span { low, high: low + width } }
+    ranges[arm] = ranges[arm].joined_with(end)
+    frames.push(ranges)
+    ranges[arm] = end
+  }
+
+  frames + [ranges]
+}

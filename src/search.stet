@@ -11,16 +11,19 @@ const max_tries = 200_000
 
 type Route = List<(ArmId, Position)>
 
-// Adds legs that carry out the errand, or adds none and returns false.
-pub fn carry_out(edit draft: Draft, errand: Errand) -> Bool {
-  if is_walled_off(draft, errand) { return false }
+pub type Verdict = found | no_way | gave_up
+
+// Adds legs that carry out the errand if it finds a way, and otherwise adds none.
+pub fn carry_out(edit draft: Draft, errand: Errand) -> Verdict {
+  if is_walled_off(draft, errand) { return :no_way }
 
   var group: List<ArmId> = [errand.arm], tries_left = max_tries
   loop {
     match explore(edit draft, errand, group, edit tries_left) {
-      :found => return true
+      :found => return :found
       :blocked_by(others) if not others.is_empty() => group.extend(others)
-      :blocked_by(_) | :gave_up => return false
+      :blocked_by(_) => return :no_way
+      :gave_up => return :gave_up
     }
   }
 }
