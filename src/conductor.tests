@@ -115,3 +115,9 @@ test "with no faults, the arms end where the plan leaves them" (seed: u64) {
   tracker = rehearse(edit rng, sculpture, fault_chance: 0.0)
   expect tracker.tracks.map(track => Place.of(track)) == places
 }
+
+test "nor do they touch or get stuck where they have to take turns" (seed: u64) {
+  var rng = random.new(seed)
+  sculpture = samples.solvable_sculpture(edit rng, arm_count: 4, travel: 12, reach: 3)
+  _ = rehearse(edit rng, sculpture, fault_chance: each(0.0, 0.01))
+}

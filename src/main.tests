@@ -111,6 +111,19 @@ test "Ctrl-C lets the move under way end, starts no more, and still reports" wit
   })
 }
 
+test "after Ctrl-C at any time, the report names each of forty arms once" (moment: u8)
+    with scenarios {
+  described = description.parse(aviary.utf8_lossy())
+  with_tool(() => {
+    write_file("aviary", aviary)
+    process = start_command("aviary --quiet --speed 100")
+    wait(1s + 50ms * moment)
+    process.signal(:int)
+    expect process.wait_for_exit(4s) == 130
+    for arm in described.sculpture.arms { expect process.stdout().count("\n  {arm.name} ") == 1 }
+  })
+}
+
 test "bad input is refused before anything moves" with scenarios {
   with_tool(() => {
     expect run_command("missing") == refusal("\"missing\": no such file or folder")

@@ -2,6 +2,7 @@
 // other's way.
 import random { Rng }
 import ./sculpture { Arm, Collision, Sculpture, Zone }
+import ./simulator { Setup, Trouble }
 import ./span { Span }
 
 pub fn random_sculpture(edit rng: Rng, arm_count: Int, travel: Int) -> Sculpture {
@@ -92,4 +93,10 @@ fn dance(edit rng: Rng, rough_ranges: [Span], travel: Int) -> List<Frame> {
   }
 
   frames + [ranges]
+}
+
+pub fn random_setup(edit rng: Rng) -> Setup {
+  steps = rng.below(40)
+  troubles: List<Trouble> = [:stalls_after(steps), :silent_after(steps), :dead_switch]
+  Setup { trouble: if rng.chance(0.3) { rng.choice(troubles) } else { none } }
 }

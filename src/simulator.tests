@@ -1,6 +1,9 @@
 import sim
 import tasks
 import ./description
+import ./report
+import ./samples
+import ./waking
 
 // Both arms start at 50, and collide if both are at 20.
 fn machine_with(simulate_line: Str) -> Machine {
@@ -81,4 +84,42 @@ test "a collision stops the program, whichever arm arrives last" {
   expect not stops_the_program("", -29, -30, a_is_first)
   expect not stops_the_program("", -30, -29, a_is_first)
   expect stops_the_program("collide b 60 with a 70", 20, 10, a_is_first)
+}
+
+// The heading that an arm is under in the report, and the range that's given for it.
+fn entry_for(text: Str, name: Str) -> (Text, Span) {
+  var heading = ""
+  for line in text.lines() {
+    if not line.starts_with(" ") { heading = line.cut(':').0 }
+    if line.words().list() is [found, "at", range, ..] and found == name {
+      (low, high) = range.cut_text("..")
+      return (heading, Span { low: number(low), high: number(high else low) })
+    }
+  }
+
+  panic("the report leaves out an arm")
+}
+
+fn number(digits: Str) -> Int { digits.to_int() else panic("a range isn't in whole steps") }
+
+test "the report is true of where the arms really are, and of what went wrong" (seed: u64) {
+  var rng = random.new(seed)
+  sculpture = samples.random_sculpture(edit rng, arm_count: 8, travel: 30)
+  setups = List.filled_by(8, _ => samples.random_setup(edit rng))
+  with Rig = Machine.new(sculpture, setups, edit rng) {
+    with Motors = SimulatedMotors { speed: 100 } {
+      tracker = waking.wake(sculpture, stride: 1 + rng.below(12), speed: 100)
+      text = report.text(tracker, was_interrupted: false)
+      for id, arm in sculpture.arms {
+        real = Rig.arms[id]
+        (heading, range) = entry_for(text, arm.name)
+        expect range.has(real.position) and real.position <= arm.travel
+        if heading == "In the opening pose" {
+          expect real.position == arm.pose and real.trouble != :dead_switch
+        }
+
+        if heading == "Stalled" { expect real.trouble is some(:stalls_after(_) | :dead_switch) }
+      }
+    }
+  }
 }

@@ -1,10 +1,11 @@
-import random
+import random { Rng }
 import sim
 import ./description { Description }
 import ./motors { Motors }
 import ./report
 import ./samples
-import ./simulator { Machine, Rig, Setup, SimulatedMotors, Trouble }
+import ./sculpture { Collision, Sculpture, Zone }
+import ./simulator { Machine, Rig, Setup, SimulatedMotors }
 import ./tracker { Steps }
 
 // The simulator panics if two arms could have touched.
@@ -38,6 +39,30 @@ test "a row of forty takes turns only where neighbors could collide" {
   expect time_to_wake(forty_arms() + row.join("")) == 8.6s
 }
 
+fn time_taken(sculpture: Sculpture) -> Duration {
+  sim.set_max_delay(0ms)
+  start = Clock.monotonic()
+  setups = sculpture.arms.map(arm => Setup { position: arm.rough_range.high })
+  _ = wake_simulated(Description { sculpture, setups }, stride: 1)
+  Clock.monotonic() - start
+}
+
+fn side_by_side(left: Sculpture, right: Sculpture) -> Sculpture {
+  moved = right.collisions.map(collision => Collision {
+    first: Zone { ..collision.first, arm: collision.first.arm + left.arms.size },
+    second: Zone { ..collision.second, arm: collision.second.arm + left.arms.size },
+  })
+
+  Sculpture { arms: left.arms + right.arms, collisions: left.collisions + moved }
+}
+
+test "two groups that can't collide take no longer together than the slower one alone" (seed: u64) {
+  var rng = random.new(seed)
+  left = samples.solvable_sculpture(edit rng, arm_count: 3, travel: 12, reach: 2)
+  right = samples.random_sculpture(edit rng, arm_count: 5, travel: 12)
+  expect time_taken(side_by_side(left, right)) == max(time_taken(left), time_taken(right))
+}
+
 test "lost and late calls never cause a collision or a hang" (seed: u8) {
   var rng = random.new(seed)
   sculpture = samples.random_sculpture(edit rng, arm_count: 4, travel: 30)
@@ -53,13 +78,7 @@ test "lost and late calls never cause a collision or a hang" (seed: u8) {
 test "whatever troubles the arms have, the report names each of them once" (seed: u64) {
   var rng = random.new(seed)
   sculpture = samples.random_sculpture(edit rng, arm_count: 8, travel: 30)
-  var setups = List<Setup>()
-  for _ in sculpture.arms {
-    steps = rng.below(40)
-    troubles: List<Trouble> = [:stalls_after(steps), :silent_after(steps), :dead_switch]
-    setups.push(Setup { trouble: if rng.chance(0.3) { rng.choice(troubles) } else { none } })
-  }
-
+  setups = List.filled_by(8, _ => samples.random_setup(edit rng))
   tracker = wake_simulated(Description { sculpture, setups }, stride: 1 + rng.below(12))
   text = report.text(tracker, was_interrupted: false)
   for arm in sculpture.arms { expect text.count("\n  {arm.name} ") == 1 }
@@ -87,4 +106,28 @@ test "an arm whose switch closes too early blocks all of its travel" with Motors
   text = report.text(wake(described.sculpture, stride: 10, speed: 100), was_interrupted: false)
   expect text.contains("a  at 0..99   wasn't where it was thought to be")
   expect text.contains("b  at 70..80  can't get past a to its switch")
+}
+
+// Motors that take any time, and now and then give a reply that has nothing to do with the move.
+shared type WildMotors { rng: Rng }
+
+WildMotors is Motors {
+  fn turn(edit self, _arm: ArmId, _steps: Steps) -> Motors.turn {
+    Sim.delay(@rng.below(1100))
+    match @rng.below(20) {
+      0 => :stalled
+      1..=5 => :hit_switch
+      else => :finished
+    }
+  }
+}
+
+test "whatever the motors say, the run ends and the report names each arm once" (seed: u64) {
+  var rng = random.new(seed)
+  sculpture = samples.solvable_sculpture(edit rng, arm_count: 4, travel: 12, reach: 3)
+  with Motors = WildMotors { rng } {
+    text = report.text(wake(sculpture, stride: 6, speed: 100), was_interrupted: false)
+    for arm in sculpture.arms { expect text.count("\n  {arm.name} ") == 1 }
+    expect not text.contains("past  to")
+  }
 }
