@@ -26,9 +26,11 @@ data SimulatedArm {
 pub data Motion { distance: Position, reply: Reply }
 
 pub type Machine { arms: List<SimulatedArm>, hazards: List<List<Hazard>> }
+  claim every method { @hazards == old @hazards }
 
 pub fn Machine.new(sculpture: Sculpture, setups: [Setup], edit rng: Rng) -> Machine {
   require setups.size == sculpture.arms.size
+  claim result.hazards == sculpture.hazards()
 
   var arms = List<SimulatedArm>()
   for id, setup in setups {
@@ -42,6 +44,15 @@ pub fn Machine.new(sculpture: Sculpture, setups: [Setup], edit rng: Rng) -> Mach
 }
 
 pub fn Machine.begin_move(edit self, arm: ArmId, steps: Steps) -> Motion {
+  // The check below leaves out none of the arm's hazards, and none of its path.
+  claim every hazard in @hazards[arm] {
+    not (meets(@arms[arm].occupied, hazard.own)
+      and meets(@arms[hazard.neighbor.arm].occupied, hazard.neighbor.span))
+  }
+
+  claim meets(@arms[arm].occupied, (old @arms)[arm].occupied)
+    and @arms[arm].occupied.has(@arms[arm].position)
+
   edit moving = @arms[arm]
   motion = moving.motion_for(steps)
   moving.position += motion.distance * steps.sign()
@@ -82,6 +93,10 @@ fn Machine.could_touch_neighbor(self, arm: ArmId) -> Bool {
     @arms[arm].occupied.overlaps(hazard.own)
       and @arms[hazard.neighbor.arm].occupied.overlaps(hazard.neighbor.span)
   })
+}
+
+spec fn meets(one: Span, other: Span) -> Bool {
+  max(one.low, other.low) <= min(one.high, other.high)
 }
 
 pub shared port Rig = Machine { begin_move, end_move }
