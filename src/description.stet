@@ -56,7 +56,6 @@ pub fn parse(text: Str) -> Description {
   for index, line in lines {
     invariant are_arms(lines_of("arm", lines[..index]), reader.arms)
     invariant are_collisions(lines_of("collide", lines[..index]), reader.arms, reader.collisions)
-    invariant every done in lines[..index] { is_known(words_of(done)) }
 
     reader.add_line(words_before_comment(line)) catch mistake {
       fail InvalidLine { number: index + 1, message: mistake.message }

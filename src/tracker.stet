@@ -152,9 +152,13 @@ pub fn Tracker.finish(edit self, arm: ArmId, reply: Reply) {
   track = @tracks[arm]
   :moving(from, steps) = track.state else panic("the arm isn't moving")
 
-  // Each reply that's believed below is true of an arm that started at one end of its range.
+  // No reply that's believed below is impossible. An arm can fail before its first step.
   prove if reply is :stalled | :no_answer { can_happen(from.low, steps, reply, from.low) }
+
+  // It can finish if it started at the high end of its range.
   prove if from.high + steps >= 0 { can_happen(from.high, steps, :finished, from.high + steps) }
+
+  // It can reach its switch if it started at the low end.
   prove if from.low + steps <= 0 { can_happen(from.low, steps, :hit_switch, 0) }
 
   @tracks[arm] = match reply {
