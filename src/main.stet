@@ -100,7 +100,11 @@ fn main() -> u8 {
     result == if report.has_every_arm_posed(tracker) { 0 } else { 1 }
   }
 
-  // The report is about that same run.
+  // What's written is the report on that same run.
+  claim before io.write_stdout(bytes) {
+    any report.text(_, _) returned text { text.bytes == bytes }
+  }
+
   claim before report.text(reported, _) {
     any waking.wake(_, _, _) returned tracker { tracker == reported }
   }
