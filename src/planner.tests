@@ -118,6 +118,18 @@ test "two arms take turns" {
     == "a>0 b>0 b>31 a>21 b>0 a>80"
 }
 
+// Their zones form a staircase, which keeps them within about a hundred steps of each other.
+test "two arms that have to stay close both get to the far end" {
+  var text = "arm a travel 500 near 0..2 pose 500\narm b travel 500 near 0..2 pose 500\n"
+  for low in 0..=400 by 10 {
+    text.add("collide a {low}..{low + 9} with b {low + 100}..500\n")
+    text.add("collide b {low}..{low + 9} with a {low + 100}..500\n")
+  }
+
+  legs = plan_for(text)
+  expect legs.contains("a>500") and legs.contains("b>500")
+}
+
 // The errand for a takes it to its pose, and the one for b begins by bringing it back.
 test "an arm doesn't go out and back for nothing" {
   expect plan_for("""
