@@ -351,3 +351,10 @@ test "in crowded sculptures that have a way, only the search's limit leaves an a
 
   expect left_out <= most_left_out
 }
+
+test "arms that have to stay close are all posed, however many turns it takes" (seed: u64) {
+  set_time_limit(120s)
+  var rng = random.new(seed)
+  (arm_count, band_count) = each((2, 100), (5, 30), (40, 10))
+  expect count_left_out(samples.linked_row(edit rng, arm_count, band_count)) == 0
+}

@@ -95,6 +95,37 @@ fn dance(edit rng: Rng, rough_ranges: [Span], travel: Int) -> List<Frame> {
   frames + [ranges]
 }
 
+// A row of arms that have to stay close to their neighbors. Each one's travel is cut into bands,
+// and neighbors collide if they're more than a few bands apart. So every arm can be homed and
+// posed, but only if they all go together.
+pub fn linked_row(edit rng: Rng, arm_count: Int, band_count: Int) -> Sculpture {
+  slack = 2 + rng.below(band_count / 4)
+  start_band = rng.below(band_count)
+  band_widths = List.filled_by(arm_count, _ => 2 + rng.below(20))
+  var arms = List<Arm>(), collisions = List<Collision>(), pose_band = rng.below(band_count)
+  for id, width in band_widths {
+    rough_range = Span { low: start_band * width, high: start_band * width + rng.below(width) }
+    pose_band = (pose_band - slack + rng.below(2 * slack + 1)).clamp(0, band_count - 1)
+    pose = pose_band * width + rng.below(width)
+    arms.push(Arm { name: "arm{id}", travel: band_count * width - 1, rough_range, pose })
+  }
+
+  for id in 1..arm_count {
+    for (behind, ahead) in [(id - 1, id), (id, id - 1)] {
+      for band in 0..band_count - slack - 1 {
+        own = Span { low: band * band_widths[behind], high: (band + 1) * band_widths[behind] - 1 }
+        too_far = Span { low: (band + slack + 1) * band_widths[ahead], high: arms[ahead].travel }
+        collisions.push(Collision {
+          first: Zone { arm: behind, span: own },
+          second: Zone { arm: ahead, span: too_far },
+        })
+      }
+    }
+  }
+
+  Sculpture { arms, collisions }
+}
+
 pub fn random_setup(edit rng: Rng) -> Setup {
   steps = rng.below(40)
   troubles: List<Trouble> = [:stalls_after(steps), :silent_after(steps), :dead_switch]
