@@ -24,7 +24,7 @@
 ## Other rules
 - The search for arms that have to take turns gives up on an arm after 200,000 trial legs. In a very
   crowded sculpture, an arm may then need a hand although some long way exists. An arm that it
-  couldn't home is tried again once the others are posed, but only by going straight or nudging.
+  couldn't home is tried again once the others are posed, but with only 2,000 trial legs.
 - A chain of nudges, each making room for the last, is at most 1,000 arms long.
 - A motor counts as silent once a move has taken twice its expected time, and one more second.
 - After a fault, no move starts until those under way have ended and there's a new plan.

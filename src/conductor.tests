@@ -121,3 +121,9 @@ test "nor do they touch or get stuck where they have to take turns" (seed: u64) 
   sculpture = samples.solvable_sculpture(edit rng, arm_count: 4, travel: 12, reach: 3)
   _ = rehearse(edit rng, sculpture, fault_chance: each(0.0, 0.01))
 }
+
+test "nor where they have to stay close" (seed: u64) {
+  var rng = random.new(seed)
+  sculpture = samples.linked_row(edit rng, arm_count: 4, band_count: 12)
+  _ = rehearse(edit rng, sculpture, fault_chance: each(0.0, 0.001))
+}

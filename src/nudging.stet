@@ -11,13 +11,23 @@ const longest_chain = 1000
 // forever.
 type Tried = Set<(ArmId, Position)>
 
+// Where arms have to stay close, no one nudge can clear an arm's whole way. Going stop by stop lets
+// its neighbors keep up, but takes more legs.
+pub type Pace = in_one_go | stop_by_stop
+
 // Adds legs that carry out the errand, or adds none and returns false.
-pub fn carry_out(edit draft: Draft, errand: Errand) -> Bool {
+pub fn carry_out(edit draft: Draft, errand: Errand, pace: Pace) -> Bool {
   start = draft.legs.size
   var tried: Tried = Set()
   while next_to_send(draft, errand, start) is some(arm) {
     target = errand.target_of(arm)
-    was_sent = send(edit draft, arm, target, edit tried) catch TooDeep(_) { false }
+    was_sent = match pace {
+      :in_one_go => send(edit draft, arm, target, edit tried)
+      :stop_by_stop => tried.add((arm, target)) and send_by_stops(edit draft, arm, target)
+    } catch TooDeep(_) {
+      false
+    }
+
     if not was_sent {
       draft.undo_from(start)
       return false
@@ -31,6 +41,19 @@ pub fn carry_out(edit draft: Draft, errand: Errand) -> Bool {
 fn next_to_send(draft: Draft, errand: Errand, start: Size) -> ArmId? {
   if draft.is_off_target(errand, errand.arm) { return errand.arm }
   draft.legs[start..].last_where(leg => draft.is_off_target(errand, leg.arm))?.arm
+}
+
+// Nudges start afresh at each stop. Each stop is nearer to the target, so this still ends.
+fn send_by_stops(edit draft: Draft, arm: ArmId, target: Position) -> Bool {
+  while not draft.places[arm].is_at(target) {
+    here = draft.places[arm].range.low
+    on_the_way = draft.stops(arm).filter(stop => min(here, target) < stop < max(here, target))
+    next = on_the_way.min_by(stop => (stop - here).abs()) else target
+    var tried: Tried = Set()
+    if not send(edit draft, arm, next, edit tried) { return false }
+  }
+
+  true
 }
 
 // Brings the arm to the target, or adds no legs and returns false.

@@ -14,15 +14,18 @@ import ./tracker { Tracker }
 type Goal = switch | pose
 
 // Each is tried only when those above it get nowhere. To wait its turn, an arm stays away from its
-// goal while a neighbor still has to get by, which saves nudging it out again.
-table Tactic        | waits_its_turn: Bool {
-  go_straight       | true
-  nudge             | true
-  nudge_out_of_turn | false
-  search            | false
+// goal while a neighbor still has to get by, which saves nudging it out again. A short search comes
+// before nudging stop by stop because it finds shorter ways.
+table Tactic         | waits_its_turn: Bool {
+  go_straight        | true
+  nudge              | true
+  nudge_out_of_turn  | false
+  short_search       | false
+  nudge_stop_by_stop | false
+  long_search        | false
 }
 
-const quick_tactics = Tactic.all.filter(tactic => tactic is not :search)
+const quick_tactics = Tactic.all.filter(tactic => tactic is not :long_search)
 
 pub fn plan(tracker: Tracker) -> List<Leg> {
   var draft = Draft.new(tracker)
@@ -91,8 +94,12 @@ fn add_wave(edit draft: Draft, goal: Goal, tactic: Tactic) -> Bool {
 fn attempt(edit draft: Draft, arm: ArmId, goal: Goal, tactic: Tactic) -> Bool {
   match tactic {
     :go_straight => draft.try_send(arm, target_of(draft, arm, goal))
-    :nudge | :nudge_out_of_turn => nudging.carry_out(edit draft, errand_for(draft, arm, goal))
-    :search => search.carry_out(edit draft, errand_for(draft, arm, goal)) is :found
+    :nudge | :nudge_out_of_turn =>
+      nudging.carry_out(edit draft, errand_for(draft, arm, goal), :in_one_go)
+    :nudge_stop_by_stop =>
+      nudging.carry_out(edit draft, errand_for(draft, arm, goal), :stop_by_stop)
+    :short_search => search.carry_out(edit draft, errand_for(draft, arm, goal), :short) is :found
+    :long_search => search.carry_out(edit draft, errand_for(draft, arm, goal), :long) is :found
   }
 }
 

@@ -332,7 +332,7 @@ fn count_left_out(sculpture: Sculpture) -> Int {
       if not is_pending(draft, arm, goal) { continue }
       var retried = copy draft
       expect not attempt(edit retried, arm, goal, :nudge)
-      expect search.carry_out(edit retried, errand_for(draft, arm, goal)) != :no_way
+      expect search.carry_out(edit retried, errand_for(draft, arm, goal), :long) != :no_way
     }
   }
 
@@ -342,7 +342,7 @@ fn count_left_out(sculpture: Sculpture) -> Int {
 // The seeds are fixed so that the count can be. It's what the search's limit costs today.
 test "in crowded sculptures that have a way, only the search's limit leaves an arm out" {
   set_time_limit(120s)
-  (arm_count, reach, most_left_out) = each((4, 3, 0), (8, 7, 1), (40, 1, 0), (40, 2, 6))
+  (arm_count, reach, most_left_out) = each((4, 3, 0), (8, 7, 0), (40, 1, 0), (40, 2, 1))
   var left_out = 0
   for seed in 0..25 {
     var rng = random.new(seed)

@@ -6,18 +6,22 @@ import ./draft { Draft, Errand, Place }
 import ./sculpture { ArmId }
 import ./span { Position }
 
-// How many legs to consider for one errand before giving up. It takes a few hundredths of a second.
-const max_tries = 200_000
+// How many legs to consider for one errand before giving up. With a few dozen hazards for each arm,
+// a long search takes a few hundredths of a second.
+pub table Effort | max_tries: Int {
+  short          | 2_000
+  long           | 200_000
+}
 
 type Route = List<(ArmId, Position)>
 
 pub type Verdict = found | no_way | gave_up
 
 // Adds legs that carry out the errand if it finds a way, and otherwise adds none.
-pub fn carry_out(edit draft: Draft, errand: Errand) -> Verdict {
+pub fn carry_out(edit draft: Draft, errand: Errand, effort: Effort) -> Verdict {
   if is_walled_off(draft, errand) { return :no_way }
 
-  var group: List<ArmId> = [errand.arm], tries_left = max_tries
+  var group: List<ArmId> = [errand.arm], tries_left = effort.max_tries
   loop {
     match explore(edit draft, errand, group, edit tries_left) {
       :found => return :found
