@@ -141,6 +141,26 @@ test "an arm doesn't go out and back for nothing" {
     == "a>0 b>0 b>21 a>90 b>60"
 }
 
+// It takes a few legs to get d past c, and the five arms have thousands of arrangements.
+test "a short way is found although several arms have to make room" {
+  legs = plan_for("""
+    arm a travel 12 near 7    pose 3
+    arm b travel 12 near 2    pose 0
+    arm c travel 12 near 5..8 pose 0
+    arm d travel 12 near 0..2 pose 11
+    arm e travel 12 near 7..9 pose 0
+    collide b 7..10 with d 2..3
+    collide a 9..12 with b 6..11
+    collide c 2..8 with e 0..4
+    collide c 11 with a 3
+    collide b 0 with e 3..8
+    collide c 0 with d 7
+    collide e 4..5 with d 9..11
+    collide c 1 with d 4..10
+    """)
+  expect legs.contains("d>11")
+}
+
 // The search gives up on homing c. Its way is clear once the others are posed.
 test "an arm that was given up on is tried again after the others have moved" {
   legs = plan_for("""
