@@ -372,6 +372,19 @@ test "in crowded sculptures that have a way, only the search's limit leaves an a
   expect left_out <= most_left_out
 }
 
+test "in small crowded sculptures, it seldom does" {
+  set_time_limit(120s)
+  var left_out = 0
+  for seed in 0..300 {
+    var rng = random.new(seed)
+    left_out += count_left_out(
+      samples.solvable_sculpture(edit rng, arm_count: 6, travel: 12, reach: 5)
+    )
+  }
+
+  expect left_out <= 5
+}
+
 test "arms that have to stay close are all posed, however many turns it takes" (seed: u64) {
   set_time_limit(120s)
   var rng = random.new(seed)
