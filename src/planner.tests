@@ -161,8 +161,35 @@ test "a short way is found although several arms have to make room" {
   expect legs.contains("d>11")
 }
 
-// The search gives up on homing c. Its way is clear once the others are posed.
+// The search gives up on homing d. Its way is clear once the others are posed.
 test "an arm that was given up on is tried again after the others have moved" {
+  legs = plan_for("""
+    arm a travel 12 near 7 pose 0
+    arm b travel 12 near 6..8 pose 10
+    arm c travel 12 near 9..12 pose 8
+    arm d travel 12 near 8..11 pose 0
+    arm e travel 12 near 3..6 pose 5
+    arm f travel 12 near 6..8 pose 0
+    arm g travel 12 near 6..9 pose 7
+    collide g 7..11 with c 1..2
+    collide b 2 with d 2..5
+    collide a 9..10 with b 1..3
+    collide e 9..11 with d 1..4
+    collide b 2 with a 0..3
+    collide a 1..6 with g 7..10
+    collide g 0..2 with d 1..4
+    collide c 0..6 with d 0..6
+    collide b 2..5 with f 8..11
+    collide b 12 with c 7..11
+    collide d 2..3 with b 0..6
+    collide e 0 with d 3..5
+    collide d 3..5 with g 3..6
+    collide d 0..5 with a 5..9
+    """)
+  expect legs.ends_with(" d>0")
+}
+
+test "an arm is homed and posed although five others have to make room" {
   legs = plan_for("""
     arm a travel 12 near 1..4 pose 1
     arm b travel 12 near 8..10 pose 7
@@ -185,7 +212,7 @@ test "an arm that was given up on is tried again after the others have moved" {
     collide e 7 with c 6..7
     collide d 6..11 with f 8
     """)
-  expect legs.ends_with("c>0 c>4")
+  expect legs.contains("c>0 c>4")
 }
 
 // A slow, plain model, which tries every safe sequence of single steps.

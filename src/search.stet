@@ -7,10 +7,11 @@ import ./sculpture { ArmId }
 import ./span { Position }
 
 // How many legs to consider for one errand before giving up. With a few dozen hazards for each arm,
-// a long search takes a few hundredths of a second.
-pub table Effort | max_tries: Int {
-  short          | 2_000
-  long           | 200_000
+// a long search takes a few hundredths of a second. A greedy one follows whichever route has got
+// nearest to the targets. That finds a way more often, but it may not have the fewest legs.
+pub table Effort | max_tries: Int | is_greedy: Bool {
+  short          | 2_000          | false
+  long           | 200_000        | true
 }
 
 type Route = List<(ArmId, Position)>
@@ -23,7 +24,7 @@ pub fn carry_out(edit draft: Draft, errand: Errand, effort: Effort) -> Verdict {
 
   var group: List<ArmId> = [errand.arm], tries_left = effort.max_tries
   loop {
-    match explore(edit draft, errand, group, edit tries_left) {
+    match explore(edit draft, errand, group, effort, edit tries_left) {
       :found => return :found
       :blocked_by(others) if not others.is_empty() => group.extend(others)
       :blocked_by(_) => return :no_way
@@ -40,13 +41,26 @@ fn is_walled_off(draft: Draft, errand: Errand) -> Bool {
 
 type Finding = found | blocked_by(List<ArmId>) | gave_up
 
-// Searches breadth first, so a route that's found has the fewest legs. It's left in the draft.
-fn explore(edit draft: Draft, errand: Errand, group: [ArmId], edit tries_left: Int) -> Finding {
+// A route that's waiting to be extended. Of those with the lowest rank, the oldest goes first.
+data Lead { rank: Int, number: Size, route: Route }
+
+fn goes_first(one: Lead, other: Lead) -> Bool {
+  (one.rank, one.number) < (other.rank, other.number)
+}
+
+// A route that's found is left in the draft.
+fn explore(
+  edit draft: Draft,
+  errand: Errand,
+  group: [ArmId],
+  effort: Effort,
+  edit tries_left: Int,
+) -> Finding {
   start = draft.legs.size
-  var routes = Deque<Route>(), seen = Set<List<Place>>(), others = List<ArmId>()
-  routes.push_back([])
+  var leads = Heap<Lead>(), seen = Set<List<Place>>(), others = List<ArmId>()
+  leads.push(Lead { rank: 0, number: 0, route: [] }, goes_first)
   seen.add(arrangement(draft, group))
-  while routes.pop_front() is some(route) {
+  while leads.pop(goes_first) is some(Lead { route, .. }) {
     if tries_left <= 0 { return :gave_up }
     follow(edit draft, route)
     if not group.any(arm => draft.is_off_target(errand, arm)) { return :found }
@@ -60,7 +74,8 @@ fn explore(edit draft: Draft, errand: Errand, group: [ArmId], edit tries_left: I
             if draft.is_movable[blocker] and not group.has(blocker) { others.push_unique(blocker) }
           }
         } else if seen.add(arrangement(draft, group)) {
-          routes.push_back(route + [(arm, stop)])
+          rank = if effort.is_greedy { steps_left(draft, errand, group) } else { 0 }
+          leads.push(Lead { rank, number: seen.size, route: route + [(arm, stop)] }, goes_first)
         }
 
         draft.undo_from(end)
@@ -71,6 +86,13 @@ fn explore(edit draft: Draft, errand: Errand, group: [ArmId], edit tries_left: I
   }
 
   :blocked_by(others)
+}
+
+fn steps_left(draft: Draft, errand: Errand, group: [ArmId]) -> Int {
+  group.sum(arm => match errand.targets[arm] {
+    some(target) => (target - draft.places[arm].range.low).abs()
+    none => 0
+  })
 }
 
 fn arrangement(draft: Draft, group: [ArmId]) -> List<Place> { group.map(arm => draft.places[arm]) }
