@@ -123,3 +123,22 @@ test "the report is true of where the arms really are, and of what went wrong" (
     }
   }
 }
+
+// A healthy neighbor might have stepped aside, in some way that the planner didn't find.
+test "an arm is only said to be unable to get past neighbors that have failed" (seed: u64) {
+  var rng = random.new(seed)
+  sculpture = samples.random_sculpture(edit rng, arm_count: 8, travel: 30)
+  setups = List.filled_by(8, _ => samples.random_setup(edit rng))
+  with Rig = Machine.new(sculpture, setups, edit rng) {
+    with Motors = SimulatedMotors { speed: 100 } {
+      tracker = waking.wake(sculpture, stride: 1 + rng.below(12), speed: 100)
+      for line in report.text(tracker, was_interrupted: false).lines() {
+        reason = line.cut_text("can't get past ").1 else continue
+        for name in reason.cut_text(" to its ").0.split_text(", ") {
+          expect sculpture.arms.find_where(arm => arm.name == name) is some(id)
+            and tracker.tracks[id].state is :faulty(_)
+        }
+      }
+    }
+  }
+}
