@@ -81,7 +81,13 @@ fn why_stuck(track: Track, layout: Draft, id: ArmId, was_interrupted: Bool) -> T
   }
 
   blockers = layout.blockers(id, layout.places[id].sweep_to(target))
-  "can't get past {names(layout, blockers)} to its {goal}"
+  immovable = blockers.filter(blocker => not layout.is_movable[blocker])
+  if not immovable.is_empty() {
+    return "can't get past {names(layout, immovable)} to its {goal}"
+  }
+
+  // The planner may have given up, so there could still be a way.
+  "found no way past {names(layout, blockers)} to its {goal}"
 }
 
 fn names(layout: Draft, arms: [ArmId]) -> Text {
