@@ -66,6 +66,46 @@ awk 'BEGIN {
 expect_exit 1 "$PROGRAM" walled --speed 4000 --quiet
 expect_text out 'Need a helping hand: 40 of 41'
 
+# The next two stop the program with SIGTERM, since a job in the background ignores Ctrl-C.
+
+# Forty arms with 38,000 collide lines take about a minute to plan. The free one would move first.
+awk 'BEGIN {
+  print "arm free travel 99 near 50 pose 0"
+  for (i = 0; i < 40; i++) print "arm a" i " travel 1000 near 0 pose " (i < 39 ? 1000 : 0)
+  for (i = 1; i < 40; i++) for (at = 1; at <= 970; at++) {
+    print "collide a" i - 1 " " at + 30 "..1000 with a" i " " at
+  }
+  for (i = 1; i < 39; i++) print "collide a" i - 1 " 30..1000 with a" i " 0"
+  print "collide a38 5 with a39 0..1000"
+}' > tangle
+stop_while_planning() {
+  "$PROGRAM" tangle --quiet &
+  sleep 2
+  kill $!
+  wait $!
+}
+expect_exit 143 stop_while_planning
+expect_text out 'free  at 50  was interrupted'
+
+# An arm's name is so long that the news of it fills a pipe. Nobody reads the rest until the signal
+# has come, and by then both arms have a move that's ready to start.
+awk 'BEGIN {
+  for (name = "a"; length(name) < 1000000; ) name = name name
+  print "arm " name " travel 99 near 10 pose 4"
+  print "arm b travel 99 near 50 pose 0"
+  print "collide " name " 5..10 with b 0..40"
+}' > wordy
+mkfifo news
+stop_while_printing() {
+  "$PROGRAM" wordy 2> news &
+  { head -c 1; kill $!; sleep 1; cat; } < news > /dev/null
+  wait $!
+}
+expect_exit 143 stop_while_printing
+tr -s 'a ' < out > squeezed
+expect_text squeezed ' a at 0 was interrupted'
+expect_text squeezed ' b at 50 was interrupted'
+
 expect_exit 2 "$PROGRAM" missing
 expect_text err 'no such file or folder'
 
