@@ -47,6 +47,14 @@ fn drive(arm: ArmId, speed: Speed) {
 fn wait_for_cue(arm: ArmId) -> Cue {
   claim if result is :go(_) { last Stage.next_cue(arm: arm) returned cue and cue == result }
 
+  // Each cue follows a wait of its own that no cancel ended. A signal that came while the program
+  // was busy is only heard in a real wait, so `is_canceled` or a sleep of no time wouldn't do.
+  claim before Stage.next_cue(_) {
+    last Timer.sleep(time) returned :woke
+      and time > 0s
+      and Stage.next_cue.calls.size < Timer.sleep.calls.size
+  }
+
   // No task can run between asking and starting to wait, so no wake is missed.
   while not tasks.is_canceled() {
     cue = Stage.next_cue(arm)
