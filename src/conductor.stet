@@ -4,7 +4,6 @@
 // own. Moves are short so that an arm frees the space behind it as it goes, and so that one that
 // stops answering blocks as little as possible.
 import ./draft { Leg, Place }
-import ./planner
 import ./sculpture { ArmId, Hazard, Sculpture }
 import ./span { Span, max_position }
 import ./tracker { Fault, Reply, Steps, Tracker, keeps_faults, learns_nothing, only_changed }
@@ -12,7 +11,7 @@ import ./tracker { Fault, Reply, Steps, Tracker, keeps_faults, learns_nothing, o
 // The most steps in one move.
 pub type Stride = Int where 1 <= it <= max_position
 
-// What an arm should do next.
+// What an arm should do next. It's done when the plan is finished, or a fault has spoiled it.
 pub type Cue = go(Steps) | wait | done
 
 // The end of a leg, or of an arm's part in the run.
@@ -27,8 +26,7 @@ pub type Conductor {
   stride: Stride,
   bookings: List<Deque<Booking>> = [],  // Each arm's unfinished legs.
   legs_left: Size = 0,
-  moves_under_way: Size = 0,
-  is_plan_spoiled: Bool = false,
+  needs_plan: Bool = true,  // At the start, and after a fault.
 }
   claim every method { @tracker.sculpture == old @tracker.sculpture }
 
@@ -40,9 +38,29 @@ pub fn Conductor.new(take sculpture: Sculpture, stride: Stride) -> Conductor {
   claim result.tracker.sculpture == sculpture
 
   hazards = sculpture.hazards()
-  var conductor = Conductor { tracker: Tracker.new(sculpture), hazards, stride }
-  conductor.make_plan()
-  conductor
+  Conductor { tracker: Tracker.new(sculpture), hazards, stride }
+}
+
+// What to plan from, or none if no plan is needed. Only ask while no arm is moving.
+pub fn Conductor.plan_request(self) -> Tracker? {
+  if @needs_plan { @tracker } else { none }
+}
+
+pub fn Conductor.follow(edit self, legs: [Leg]) {
+  @bookings = List.filled(@hazards.size, Deque<Booking>())
+  for turn, leg in legs { @bookings[leg.arm].push_back(Booking { turn, leg }) }
+  @legs_left = legs.size
+  @needs_plan = false
+}
+
+fn Conductor.is_plan_over(self) -> Bool { @needs_plan or @legs_left == 0 }
+
+// Whether the arm's next cue would be to wait.
+pub fn Conductor.must_wait(self, arm: ArmId) -> Bool {
+  if @is_plan_over() { return false }
+
+  booking = @bookings[arm].first() else return true
+  @must_give_way(booking, next_steps(@place(arm), booking.leg, @stride))
 }
 
 // If this returns a move, the arm has to make it and pass the reply to `finish`.
@@ -59,15 +77,12 @@ pub fn Conductor.next_cue(edit self, arm: ArmId) -> Cue {
 
   claim only_changed(old @tracker, @tracker, arm)
 
-  if @legs_left == 0 { return :done }
-  if @is_plan_spoiled { return :wait }
+  if @is_plan_over() { return :done }
+  if @must_wait(arm) { return :wait }
 
-  booking = @bookings[arm].first() else return :wait
-  steps = next_steps(@place(arm), booking.leg, @stride)
-  if @must_give_way(booking, steps) { return :wait }
+  steps = next_steps(@place(arm), @bookings[arm][0].leg, @stride)
   if not @tracker.start(arm, steps) { panic("the plan has a move that isn't clear") }
 
-  @moves_under_way += 1
   :go(steps)
 }
 
@@ -77,18 +92,13 @@ pub fn Conductor.finish(edit self, arm: ArmId, reply: Reply) -> Event? {
   claim only_changed(old @tracker, @tracker, arm)
 
   @tracker.finish(arm, reply)
-  @moves_under_way -= 1
   event = @event_after_move(arm)
   if event is some(:failed(_)) {
-    @is_plan_spoiled = true
+    @needs_plan = true
   } else if event is not none {
     _ = @bookings[arm].pop_front()
     @legs_left -= 1
   }
-
-  // Waiting for the other moves to end means that a plan always starts from arms at rest. An arm
-  // has only one fault, so there's at most one new plan for each.
-  if @is_plan_spoiled and @moves_under_way == 0 { @make_plan() }
 
   event
 }
@@ -107,14 +117,6 @@ fn Conductor.event_after_move(self, arm: ArmId) -> Event? {
 }
 
 pub fn Conductor.snapshot(self) -> Tracker { @tracker }
-
-fn Conductor.make_plan(edit self) {
-  legs = planner.plan(@tracker)
-  @bookings = List.filled(@hazards.size, Deque<Booking>())
-  for turn, leg in legs { @bookings[leg.arm].push_back(Booking { turn, leg }) }
-  @legs_left = legs.size
-  @is_plan_spoiled = false
-}
 
 fn Conductor.place(self, arm: ArmId) -> Place { Place.of(@tracker.tracks[arm]) }
 

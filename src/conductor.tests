@@ -1,9 +1,19 @@
 import random { Rng }
 import ./description
+import ./planner
 import ./samples
 
+// Returns false if no plan was needed.
+fn Conductor.plan(edit self) -> Bool {
+  tracker = @plan_request() else return false
+  @follow(planner.plan(tracker))
+  true
+}
+
 fn conductor_for(text: Str, stride: Stride) -> Conductor {
-  Conductor.new(description.parse(text).sculpture, stride)
+  var conductor = Conductor.new(description.parse(text).sculpture, stride)
+  expect conductor.plan()
+  conductor
 }
 
 const crossing = """
@@ -32,6 +42,7 @@ test "an arm that was waiting goes on if the one ahead fails short of the crossi
   expect conductor.next_cue(0) == :go(-10) and conductor.next_cue(1) == :go(-10)
   _ = conductor.finish(0, each(Reply.stalled, :no_answer))
   _ = conductor.finish(1, :finished)
+  expect conductor.next_cue(1) == :done and conductor.plan()
   expect conductor.next_cue(0) == :wait and conductor.next_cue(1) == :go(-10)
 }
 
@@ -39,7 +50,7 @@ test "an arm that fails where it might be in the crossing keeps the other out" {
   var conductor = conductor_for(crossing, stride: 11)
   expect conductor.next_cue(0) == :go(-11)
   _ = conductor.finish(0, each(Reply.stalled, :no_answer))
-  expect conductor.next_cue(1) == :done
+  expect conductor.plan() and conductor.next_cue(1) == :done
 }
 
 // A real arm, for the test below. One that has been given up on may still be turning.
@@ -70,17 +81,19 @@ fn rehearse(edit rng: Rng, sculpture: Sculpture, fault_chance: F64) -> Tracker {
 
   for _ in 0..1_000_000 {
     id = rng.below(arms.size)
-    edit arm = arms[id]
-    if arm.steps_left == 0 {
+    if arms[id].steps_left == 0 {
       match conductor.next_cue(id) {
-        :go(steps) => arm = RealArm { ..arm, steps_left: steps, is_awaited: true }
+        :go(steps) => arms[id] = RealArm { ..arms[id], steps_left: steps, is_awaited: true }
         :wait => {}
-        :done => return conductor.tracker
+        :done => if not arms.any(other => other.is_awaited) and not conductor.plan() {
+          return conductor.tracker
+        }
       }
 
       continue
     }
 
+    edit arm = arms[id]
     var reply = arm.step()
     if rng.chance(fault_chance) {
       reply = if rng.chance(0.5) { :stalled } else { :no_answer }

@@ -112,7 +112,7 @@ fn main() -> u8 {
   options = cli.read<Options>("wake") catch e { return cli.report(e) }
   described = load(options.file) catch e { return report_error(exit_bad_input, e.message) }
 
-  // There's time for the moves that are under way to end, and for one last plan if any fails.
+  // There's time for the moves that are under way to end, with plenty to spare.
   grace = motors.time_limit(options.stride, options.speed) + 30s
   (tracker, received) =
     sockets.until_signal([:int, :term, :hup], grace, () => wake_simulated(described, options))

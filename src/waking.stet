@@ -1,13 +1,15 @@
 // Runs the arms at the same time, each in a task of its own.
+import cores
 import tasks
 import ./conductor { Conductor, Cue, Stride }
 import ./motors { Speed }
+import ./planner
 import ./progress { Progress }
 import ./sculpture { ArmId, Sculpture }
 import ./tracker { Tracker }
 
 // No other task runs during one of these calls, so a sweep is checked and reserved in one go.
-shared port Stage = Conductor { next_cue, finish, snapshot }
+shared port Stage = Conductor { plan_request, follow, must_wait, next_cue, finish, snapshot }
 
 const move_ended = tasks.Notify.new()
 
@@ -19,7 +21,14 @@ pub fn wake(sculpture: Sculpture, stride: Stride, speed: Speed) -> Tracker {
   claim before motors.move(_, _, _) { Conductor.snapshot never called }
 
   with Stage = Conductor.new(sculpture, stride) {
-    tasks.each_index(sculpture.arms.size, arm => drive(arm, speed))
+    // An arm has only one fault, so there's at most one new plan for each.
+    while Stage.plan_request() is some(tracker) {
+      // A plan can take a long time, and on another thread it can be canceled.
+      legs = cores.compute(() => planner.plan(tracker)) else break
+      Stage.follow(legs)
+      tasks.each_index(sculpture.arms.size, arm => drive(arm, speed))
+    }
+
     Stage.snapshot()
   }
 }
@@ -55,11 +64,9 @@ fn wait_for_cue(arm: ArmId) -> Cue {
       and Stage.next_cue.calls.size < Timer.sleep.calls.size
   }
 
-  // No task can run between asking and starting to wait, so no wake is missed.
-  while not tasks.is_canceled() {
+  while move_ended.wait_until(test: () => not Stage.must_wait(arm)) and Timer.sleep(1us) is :woke {
     cue = Stage.next_cue(arm)
     if cue is not :wait { return cue }
-    _ = move_ended.wait()
   }
 
   :done

@@ -28,15 +28,18 @@ fn forty_arms() -> Text {
   List.filled_by(40, arm => "arm a{arm} travel 999 near 500 pose 300\n").join("")
 }
 
+// An arm listens for a cancel before each move and once at the end, for one tick of this clock.
+const tick = 1ms
+
 test "forty arms that can't collide take no longer than one" {
-  expect time_to_wake(forty_arms()) == 8s
+  expect time_to_wake(forty_arms()) == 8s + 81 * tick
 }
 
 test "a row of forty takes turns only where neighbors could collide" {
   row = List.filled_by(39, arm => "collide a{arm} 401..450 with a{arm + 1} 401..450\n")
 
   // Every other arm waits at 460 while its neighbors go from there to 400.
-  expect time_to_wake(forty_arms() + row.join("")) == 8.6s
+  expect time_to_wake(forty_arms() + row.join("")) == 8.6s + 87 * tick
 }
 
 fn time_taken(sculpture: Sculpture) -> Duration {
