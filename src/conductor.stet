@@ -91,6 +91,10 @@ pub fn Conductor.finish(edit self, arm: ArmId, reply: Reply) -> Event? {
   claim Tracker.finish.calls.size == 1
   claim only_changed(old @tracker, @tracker, arm)
 
+  // It's the run's own tracker that takes in the reply, and not a copy.
+  claim before Tracker.finish(tracker, _, _) { tracker == old @tracker }
+  claim every Tracker.finish(tracker, _, _) returned _ { tracker == @tracker }
+
   @tracker.finish(arm, reply)
   event = @event_after_move(arm)
   if event is some(:failed(_)) {
@@ -116,7 +120,12 @@ fn Conductor.event_after_move(self, arm: ArmId) -> Event? {
   if is_posed { :reached_pose } else { :made_room(place.range) }
 }
 
-pub fn Conductor.snapshot(self) -> Tracker { @tracker }
+pub fn Conductor.snapshot(self) -> Tracker {
+  // The report is made from this, so it mustn't be a copy that was kept earlier.
+  claim result == @tracker
+
+  @tracker
+}
 
 fn Conductor.place(self, arm: ArmId) -> Place { Place.of(@tracker.tracks[arm]) }
 

@@ -39,12 +39,23 @@ fn drive(arm: ArmId, speed: Speed) {
     moved == arm and last wait_for_cue(arm: arm) returned cue and cue == :go(steps)
   }
 
-  claim before motors.move(_, _, _) { motors.move.calls.size < wait_for_cue.calls.size }
+  claim before motors.move(_, _, _) {
+    wait_for_cue.calls.size == motors.move.calls.size + 1
+      and Stage.finish.calls.size == motors.move.calls.size
+  }
 
   // The conductor is told exactly how that move ended.
   claim before Stage.finish(finished, reply) {
     finished == arm and last motors.move returned given and given == reply
   }
+
+  // It's told once for each move, so no reply is dropped, or used for a move that wasn't made.
+  claim before Stage.finish(_, _) {
+    motors.move.calls.size == Stage.finish.calls.size + 1
+      and wait_for_cue.calls.size == motors.move.calls.size
+  }
+
+  claim Stage.finish.calls.size == motors.move.calls.size
 
   while wait_for_cue(arm) is :go(steps) {
     event = Stage.finish(arm, motors.move(arm, steps, speed))
