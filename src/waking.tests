@@ -78,6 +78,23 @@ test "lost and late calls never cause a collision or a hang" (seed: u8) {
   }
 }
 
+// This run is short enough for every single fault to be tried. It has a wait and a nudge.
+test "nor does any one of them, when two arms have to take turns" {
+  described = description.parse("""
+    arm a travel 30 near 10..12 pose 20
+    arm b travel 30 near 2..4 pose 0
+    collide a 5..8 with b 0..9
+    """)
+  var rng = random.new(1)
+  with Rig = Machine.new(described.sculpture, described.setups, edit rng) {
+    with Motors = SimulatedMotors { speed: 100 } {
+      tracker = simulate(() => wake(described.sculpture, stride: 15, speed: 100))
+      expect tracker.tracks.all(track => track.state is :resting | :faulty(:silent))
+      expect report.is_all_posed(tracker) or tracker.tracks.any(track => track.state is :faulty(_))
+    }
+  }
+}
+
 test "whatever troubles the arms have, the report names each of them once" (seed: u64) {
   var rng = random.new(seed)
   sculpture = samples.random_sculpture(edit rng, arm_count: 8, travel: 30)
