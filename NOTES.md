@@ -8,6 +8,10 @@
   Its range stays the whole sweep of the move that stalled, and it isn't tried again.
 - **Is an arm that stops answering "stalled"?** It's reported as needing a hand, since nobody knows
   whether it has stopped.
+- **How long may the planner look for a way?** Its search has a limit (below), so it can ask for a
+  hand where a way exists. Ten times the limit found a few more ways in crowded sculptures, and took
+  about six times as long. Planning as a whole has no limit, and the arms stand still meanwhile. It
+  took under a second for forty arms with hundreds of `collide` lines, and a minute with 38,000.
 
 ## Rules that must always hold
 1. My arms never hit each other: a move starts only if its whole sweep is clear of every position
@@ -30,6 +34,7 @@
 - After a fault, no move starts until those under way have ended and there's a new plan.
 - If a motor's reply contradicts its arm's range, as when a switch closes too early, the arm is
   taken to be anywhere in its travel. It needs a hand, and isn't moved again.
+- Ctrl-C during a plan abandons it, and the report says that the arms were interrupted.
 - An arm has to press its switch even if its rough range is a single position.
 - An arm that can't reach its switch or its pose stays where it is, unless it's nudged. When a fault
   leaves room for only one of two arms' poses, the planner picks one, and it may not be the choice
