@@ -95,6 +95,19 @@ test "a way that wasn't found isn't called impossible" with scenarios {
   })
 }
 
+test "an arm can stall when its pose is as far as a motor can count" with scenarios {
+  input = """
+    arm a travel 4294967295 near 0 pose 4294967295
+    arm b travel 99 near 0 pose 50
+    collide a 0..9 with b 20..30
+    simulate a stalling after 1
+    """
+  with_tool(() => {
+    result = run_command("- -q", input: input)
+    expect result.exit_code == 1 and result.stdout.contains("b  at 0  can't get past a to its pose")
+  })
+}
+
 test "what happens is told as it happens" with scenarios {
   sim.set_max_delay(0ms)
   input = """
