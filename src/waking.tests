@@ -5,7 +5,8 @@ import ./motors { Motors }
 import ./report
 import ./samples
 import ./sculpture { Collision, Sculpture, Zone }
-import ./simulator { Machine, Rig, Setup, SimulatedMotors }
+import ./simulator { Machine, Rig, Setup, SimulatedMotors, Trouble }
+import ./span { max_position }
 import ./tracker { Steps }
 
 // The simulator panics if two arms could have touched.
@@ -105,6 +106,21 @@ test "whatever troubles the arms have, the report names each of them once" (seed
 
   // An arm that's said to be blocked has a blocker.
   expect not text.contains("past  to")
+}
+
+// Moves are long, so the range of an arm that fails is often wider than what's beyond its pose.
+test "so it does when the arms go as far as a motor can count" (seed: u64) {
+  var rng = random.new(seed)
+  sculpture = samples.random_sculpture(edit rng, arm_count: 8, travel: max_position)
+  setups = List.filled_by(8, _ => {
+    steps = rng.below(max_position)
+    troubles: List<Trouble> = [:stalls_after(steps), :silent_after(steps), :dead_switch]
+    Setup { trouble: if rng.chance(0.5) { rng.choice(troubles) } else { none } }
+  })
+
+  tracker = wake_simulated(Description { sculpture, setups }, stride: max_position / each(1, 3, 20))
+  text = report.text(tracker, was_interrupted: false)
+  for arm in sculpture.arms { expect text.count("\n  {arm.name} ") == 1 }
 }
 
 // The first arm's switch closes at once, wherever it is.
