@@ -15,7 +15,10 @@ pub fn Place.sent_to(self, target: Position) -> Place {
   Place { ..self, range: Span { low: target, high: target + @range.high - @range.low } }
 }
 
-pub fn Place.is_at(self, target: Position) -> Bool { self == @sent_to(target) }
+// The low end is compared first, since a wide range may not fit at the target.
+pub fn Place.is_at(self, target: Position) -> Bool {
+  @range.low == target and self == @sent_to(target)
+}
 
 pub fn Place.sweep_to(self, target: Position) -> Span { @range.joined_with(@sent_to(target).range) }
 
@@ -96,7 +99,8 @@ pub fn Draft.stops(self, arm: ArmId) -> List<Position> {
   highest = @sculpture.arms[arm].travel - width
 
   var stops: List<Position> = [0]
-  if place.is_homed { stops.push(@sculpture.arms[arm].pose) }
+  pose = @sculpture.arms[arm].pose
+  if place.is_homed and pose <= highest { stops.push(pose) }
   for hazard in @hazards[arm] {
     for stop in [hazard.own.low - 1 - width, hazard.own.high + 1] {
       if 0 < stop <= highest { stops.push(stop) }
