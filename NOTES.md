@@ -9,9 +9,10 @@
 - **Is an arm that stops answering "stalled"?** It's reported as needing a hand, since nobody knows
   whether it has stopped.
 - **How long may the planner look for a way?** Its search has a limit (below), so it can ask for a
-  hand where a way exists. Ten times the limit found a few more ways in crowded sculptures, and took
-  about six times as long. Planning as a whole has no limit, and the arms stand still meanwhile. It
-  took under a second for forty arms with hundreds of `collide` lines, and a minute with 38,000.
+  hand where a way exists. On crowded sculptures, ten times the limit left out about half as many
+  arms, and took about five times as long. Planning as a whole has no limit, and the arms stand
+  still meanwhile. For forty arms, it took under a second with hundreds of `collide` lines, and up
+  to a minute with 38,000.
 
 ## Rules that must always hold
 1. My arms never hit each other: a move starts only if its whole sweep is clear of every position
@@ -26,9 +27,9 @@
 7. The run always ends, and its report names every arm once.
 
 ## Other rules
-- The search for arms that have to take turns gives up on an arm after 200,000 trial legs. In a very
-  crowded sculpture, an arm may then need a hand although some long way exists. An arm that it
-  couldn't home is tried again once the others are posed, but with only 2,000 trial legs.
+- The search for arms that have to take turns gives up on an arm after 200,000 trial legs. In a
+  crowded sculpture, even a small one, an arm may then need a hand although a way exists. An arm
+  that it couldn't home is tried again once the others are posed, but with only 2,000 trial legs.
 - A chain of nudges, each making room for the last, is at most 1,000 arms long.
 - A motor counts as silent once a move has taken twice its expected time, and one more second.
 - After a fault, no move starts until those under way have ended and there's a new plan.
