@@ -1,32 +1,33 @@
 # Notes
 
 ## Open questions
-- **Two arms may already be touching when the power returns.** If both rough ranges reach into the
-  same collision, no sweep of either arm is clear, even one that leads away. Neither is moved, and
-  both need a hand.
-- **Does a stalled motor know how far it got?** We assume not, since a stalling motor loses steps.
-  Its range stays the whole sweep of the move that stalled, and it isn't tried again.
-- **Is an arm that stops answering "stalled"?** It's reported as needing a hand, since nobody knows
-  whether it has stopped.
-- **How long may the planner look for a way?** Its search has a limit (below), so it can ask for a
-  hand where a way exists. On crowded sculptures, ten times the limit left out about half as many
-  arms, and took about five times as long. Planning as a whole has no limit, and the arms stand
-  still meanwhile. For forty arms, it took under a second with hundreds of `collide` lines, and up
-  to a minute with 38,000.
+- **Should a line that was typed before a pause count in it?** It does, since input from a file or a
+  pipe is all there from the start. So a spare `go` ends the next pause at once, and a `put` that was
+  typed while the arms were moving is believed, although the arm may have moved since.
 
 ## Rules that must always hold
 1. My arms never hit each other: a move starts only if its whole sweep is clear of every position
    that the neighbors might occupy.
-2. An arm is always inside the range that's kept for it. Ranges are whole motor steps, and shrink
-   only on evidence.
-3. An arm that stops answering, or stalls, blocks everything that it could have reached, for the
-   rest of the run.
+2. An arm is always inside the range that's kept for it, if what I type is true. Ranges are whole
+   motor steps, and shrink only on evidence, which is a motor's reply or my `put`.
+3. An arm that stops answering, or stalls, blocks everything that it could have reached, until I put
+   or fix it. One that stopped answering can't be put until it's fixed.
 4. No arm is driven past the far end of its travel.
-5. An arm is reported in the opening pose only if it found its switch and is exactly there.
+5. An arm is reported in the opening pose only if it found its switch and is exactly there. One that
+   I've put or fixed has to find its switch again.
 6. Arms that can't collide move at the same time, and a neighbor that can step aside is nudged.
-7. The run always ends, and its report names every arm once.
+7. The run always ends, or with `--hands` pauses for me, and each report names every arm once.
+8. Nothing starts moving while my hands may be in the sculpture. A pause begins only when every move
+   has ended or its motor has fallen silent, and no move starts until my `go` is accepted.
 
 ## Other rules
+- If two arms' ranges reach into the same collision, they might be touching. Neither is moved, even
+  away from the other, until a `put` tells them apart.
+- A stalled motor may have lost steps, so its arm's range is the whole sweep of the move that
+  stalled. It isn't tried again until it's fixed.
+- An arm that stops answering is reported as needing a hand, and not as stalled.
+- Planning as a whole has no time limit, and the arms stand still meanwhile. Forty arms with 38,000
+  `collide` lines can take a minute, at the start and again after each fault or `go`.
 - The search for arms that have to take turns gives up on an arm after 200,000 trial legs. In a
   crowded sculpture, even a small one, an arm may then need a hand although a way exists. An arm
   that it couldn't home is tried again once the others are posed, but with only 2,000 trial legs.
@@ -34,7 +35,7 @@
 - A motor counts as silent once a move has taken twice its expected time, and one more second.
 - After a fault, no move starts until those under way have ended and there's a new plan.
 - If a motor's reply contradicts its arm's range, as when a switch closes too early, the arm is
-  taken to be anywhere in its travel. It needs a hand, and isn't moved again.
+  taken to be anywhere in its travel. It has failed, and isn't moved again until it's fixed.
 - Ctrl-C during a plan abandons it, and the report says that the arms were interrupted.
 - An arm has to press its switch even if its rough range is a single position.
 - An arm that can't reach its switch or its pose stays where it is, unless it's nudged. When a fault
@@ -44,3 +45,7 @@
   collides, a simulated position outside the rough range, or two faults for one arm.
 - It's also refused if a comment goes on after a line break other than LF or CR LF, such as a lone
   CR, since what follows would look like a line of its own and be ignored.
+- A posed arm stays posed when a neighbor is put where they might be touching. Only the neighbor is
+  reported as touching, and gets a `Help` line.
+- In a pause, a line that isn't UTF-8 isn't understood. Input that can't be read counts as its end,
+  after a message. If a pause's output can't be written, the run ends there with exit code 3.
