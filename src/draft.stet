@@ -47,7 +47,7 @@ pub type Draft {
 
 // Starts from where the arms are now. None of them may be moving.
 pub fn Draft.new(tracker: Tracker) -> Draft {
-  require tracker.tracks.all(track => track.state is not :moving(..))
+  require tracker.is_still()
 
   Draft {
     sculpture: tracker.sculpture,

@@ -1,7 +1,8 @@
 // Keeps the range of positions that each arm might occupy, and decides whether a move may start.
 //
-// A move widens its arm's range to the whole sweep before it starts, and only the motor's reply can
-// shrink that again. So an arm that never replies needs no special handling to stay in the way.
+// A move widens its arm's range to the whole sweep before it starts, and only the motor's reply or
+// the sculptor's word can shrink that again. So an arm that never replies needs no special handling
+// to stay in the way.
 import ./sculpture { Arm, ArmId, Collision, Sculpture, Zone }
 import ./span { Span, max_position }
 
@@ -15,7 +16,7 @@ pub type Reply =
   | stalled     // It stopped somewhere along the way.
   | no_answer
 
-// Why an arm is never moved again.
+// Why an arm isn't moved again until it's fixed.
 pub type Fault =
   | stalled
   | silent
@@ -37,26 +38,32 @@ pub type Tracker { pub readonly sculpture: Sculpture, pub readonly tracks: List<
     if track.state is :moving(from, steps) { is_sweep(track.range, from, steps) }
   }
 
-  // If two arms might be touching, no move brought them there: both are still as the power cut left
-  // them. The exception is a lost arm, whose range turned out to be wrong.
+  // If two arms might be touching, neither is moving. The exception is a lost arm, whose range
+  // turned out to be wrong.
   claim every collision in @sculpture.collisions {
-    first = collision.first.arm
-    second = collision.second.arm
-    if might_be_in(@tracks, collision.first) and might_be_in(@tracks, collision.second) {
-      (is_as_found(@tracks[first], @sculpture.arms[first])
-          and is_as_found(@tracks[second], @sculpture.arms[second]))
-        or @tracks[first].state == :faulty(:lost)
-        or @tracks[second].state == :faulty(:lost)
+    if might_touch(@tracks, collision) and not has_lost_arm(@tracks, collision) {
+      @tracks[collision.first.arm].state is not :moving(..)
+        and @tracks[collision.second.arm].state is not :moving(..)
+    }
+  }
+
+  // Nor did a move bring them there: both are still as the power cut or the sculptor left them.
+  claim every method except [put, fix] {
+    every collision in @sculpture.collisions {
+      if might_touch(@tracks, collision) and not has_lost_arm(@tracks, collision) {
+        (old @tracks).get(collision.first.arm) == @tracks[collision.first.arm]
+          and (old @tracks).get(collision.second.arm) == @tracks[collision.second.arm]
+      }
     }
   }
 
   claim every method { @sculpture == old @sculpture }
 
-  // An arm with a fault blocks the same range for good.
-  claim every method { keeps_faults(old self, self) }
+  // An arm with a fault blocks the same range until the sculptor helps it.
+  claim every method except [put, fix] { keeps_faults(old self, self) }
 
-  // Only a reply can shrink a range, or home an arm.
-  claim every method except [finish] { learns_nothing(old self, self) }
+  // Otherwise only a reply can shrink a range, or home an arm.
+  claim every method except [finish, put, fix] { learns_nothing(old self, self) }
 
 pub fn Tracker.new(take sculpture: Sculpture) -> Tracker {
   claim result.sculpture == sculpture
@@ -133,7 +140,7 @@ pub fn Tracker.finish(edit self, arm: ArmId, reply: Reply) {
       and not @tracks[arm].is_homed
   }
 
-  // Without evidence, the arm goes on blocking its whole sweep, and is never moved again.
+  // Without evidence, the arm goes on blocking its whole sweep, and isn't moved again.
   claim if reply is :stalled | :no_answer {
     @tracks[arm].range == (old @tracks)[arm].range and @tracks[arm].state is :faulty(_)
   }
@@ -174,6 +181,33 @@ pub fn Tracker.finish(edit self, arm: ArmId, reply: Reply) {
     :stalled => Track { ..track, state: :faulty(:stalled) }
     :no_answer => Track { ..track, state: :faulty(:silent) }
   }
+}
+
+pub fn Tracker.is_still(self) -> Bool { @tracks.all(track => track.state is not :moving(..)) }
+
+// Takes the sculptor's word for where an arm is. Returns false if it stopped answering, since it
+// may still be moving.
+pub fn Tracker.put(edit self, arm: ArmId, range: Span) -> Bool {
+  require @is_still(), arm < @tracks.size and range.high <= @sculpture.arms[arm].travel
+  claim result == ((old @tracks)[arm].state != :faulty(:silent))
+  claim if result { is_put(old self, self, arm, range) } else { self == old self }
+
+  if @tracks[arm].state is :faulty(:silent) { return false }
+
+  @tracks[arm] = Track { range, state: @tracks[arm].state }
+  true
+}
+
+// Takes the sculptor's word that an arm is repaired. Returns false if it hadn't failed.
+pub fn Tracker.fix(edit self, arm: ArmId) -> Bool {
+  require @is_still(), arm < @tracks.size
+  claim result == ((old @tracks)[arm].state is :faulty(_))
+  claim if result { is_fixed(old self, self, arm) } else { self == old self }
+
+  if @tracks[arm].state is not :faulty(_) { return false }
+
+  @tracks[arm] = Track { range: @tracks[arm].range }
+  true
 }
 
 // The rest of this file defines the words that the claims use.
@@ -222,6 +256,15 @@ spec fn reaches(low: Int, high: Int, zone: Zone) -> Bool {
 
 spec fn might_be_in(tracks: [Track], zone: Zone) -> Bool {
   tracks.get(zone.arm) is some(track) and reaches(track.range.low, track.range.high, zone)
+}
+
+spec fn might_touch(tracks: [Track], collision: Collision) -> Bool {
+  might_be_in(tracks, collision.first) and might_be_in(tracks, collision.second)
+}
+
+spec fn has_lost_arm(tracks: [Track], collision: Collision) -> Bool {
+  tracks.get(collision.first.arm)?.state == :faulty(:lost)
+    or tracks.get(collision.second.arm)?.state == :faulty(:lost)
 }
 
 spec fn is_as_found(track: Track, arm: Arm) -> Bool {
@@ -280,4 +323,18 @@ pub spec fn learns_nothing(before: Tracker, after: Tracker) -> Bool {
 pub spec fn only_changed(before: Tracker, after: Tracker, arm: ArmId) -> Bool {
   after.sculpture == before.sculpture
     and every other, track in before.tracks { other == arm or after.tracks.get(other) == track }
+}
+
+// The arm has this range and has to find its switch again. If it had failed, it still has.
+pub spec fn is_put(before: Tracker, after: Tracker, arm: ArmId, range: Span) -> Bool {
+  only_changed(before, after, arm)
+    and before.tracks.get(arm) is some(track)
+    and after.tracks.get(arm) == Track { range, is_homed: false, state: track.state }
+}
+
+// The arm keeps its range, may move, and has to find its switch again.
+pub spec fn is_fixed(before: Tracker, after: Tracker, arm: ArmId) -> Bool {
+  only_changed(before, after, arm)
+    and before.tracks.get(arm) is some(track)
+    and after.tracks.get(arm) == Track { range: track.range, is_homed: false, state: :resting }
 }

@@ -32,7 +32,7 @@ test "a moving arm blocks its whole sweep until it replies" {
   expect tracker.start(heron, -100)
 }
 
-test "an arm that stalls or stops answering blocks its whole sweep for good" {
+test "an arm that stalls or stops answering goes on blocking its whole sweep" {
   var tracker = tracker_with_wren_near("450..460")
   expect tracker.start(wren, -200)
   tracker.finish(wren, each(Reply.stalled, :no_answer))
@@ -93,4 +93,47 @@ test "a reply leaves just the positions that it could be true of, or else the wh
 
   expect tracker.tracks[0].range == Span { low: ends.min() else 0, high: ends.max() else 9 }
   expect tracker.tracks[0].state == if ends.is_empty() { :faulty(:lost) } else { :resting }
+}
+
+// Wren was homed, and then failed on its way from 0 to 350.
+fn tracker_with_failed_wren(reply: Reply) -> Tracker {
+  var tracker = tracker_with_wren_near("0")
+  expect tracker.start(wren, -1)
+  tracker.finish(wren, :hit_switch)
+  expect tracker.start(wren, 350)
+  tracker.finish(wren, reply)
+  tracker
+}
+
+test "an arm that's put blocks its new range instead, and has to find its switch again" {
+  var tracker = tracker_with_wren_near("0")
+  expect tracker.start(wren, -1)
+  tracker.finish(wren, :hit_switch)
+  range = Span { low: 400, high: 500 }
+  expect tracker.put(wren, range)
+  expect tracker.tracks[wren] == Track { range, is_homed: false, state: :resting }
+  expect not tracker.start(heron, -100)
+}
+
+test "a stalled or lost arm that's put out of the way is still failed" {
+  (reply, fault) = each((Reply.stalled, Fault.stalled), (:hit_switch, :lost))
+  var tracker = tracker_with_failed_wren(reply)
+  expect tracker.put(wren, Span.at(7))
+  expect tracker.tracks[wren] == Track { range: Span.at(7), is_homed: false, state: :faulty(fault) }
+  expect not tracker.start(wren, -1) and tracker.start(heron, -100)
+}
+
+test "an arm that stopped answering can't be put until it's fixed" {
+  var tracker = tracker_with_failed_wren(:no_answer)
+  expect not tracker.put(wren, Span.at(7)) and tracker.range(wren) == "0..350"
+  expect tracker.fix(wren) and tracker.put(wren, Span.at(7))
+}
+
+test "an arm that's fixed keeps its range, may move, and has to find its switch again" {
+  (reply, range) = each((Reply.stalled, "0..350"), (:no_answer, "0..350"), (:hit_switch, "0..500"))
+  var tracker = tracker_with_failed_wren(reply)
+  expect not tracker.fix(heron)
+  expect tracker.fix(wren) and not tracker.fix(wren)
+  expect tracker.range(wren) == range and not tracker.tracks[wren].is_homed
+  expect not tracker.start(heron, -100) and tracker.start(wren, -1)
 }
