@@ -67,6 +67,14 @@ pub fn Machine.end_move(edit self, arm: ArmId) {
   @arms[arm].occupied = Span.at(@arms[arm].position)
 }
 
+// The sculptor's hand moves the arm no further than it takes to be in this range.
+pub fn Machine.put(edit self, arm: ArmId, range: Span) {
+  @arms[arm].position = @arms[arm].position.clamp(range.low, range.high)
+  @end_move(arm)
+}
+
+pub fn Machine.fix(edit self, arm: ArmId) { @arms[arm].trouble = none }
+
 fn SimulatedArm.motion_for(self, steps: Steps) -> Motion {
   reaches_switch = @position + steps <= 0
   distance = if reaches_switch { @position } else { steps.abs() }
@@ -99,7 +107,7 @@ spec fn meets(one: Span, other: Span) -> Bool {
   max(one.low, other.low) <= min(one.high, other.high)
 }
 
-pub shared port Rig = Machine { begin_move, end_move }
+pub shared port Rig = Machine { begin_move, end_move, put, fix }
 
 // Motors that move the Rig's arms, and take as long as real ones would.
 pub data SimulatedMotors { speed: Speed }

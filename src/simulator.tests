@@ -52,6 +52,23 @@ test "an arm with a dead switch stalls at its hard stop" {
   expect replies("simulate a without switch", [-50, -1]) == "finished 5s, stalled 0s"
 }
 
+test "an arm that's put stays where it is if it can, and otherwise goes to the nearer end" {
+  (low, high, position) = each((40, 60, 50), (50, 50, 50), (51, 70, 51), (10, 49, 49))
+  var machine = machine_with("")
+  machine.put(0, Span { low, high })
+  expect machine.arms[0].position == position and machine.arms[0].occupied == Span.at(position)
+}
+
+test "a fix ends an arm's trouble, and a put doesn't" {
+  trouble = each("stalling after 0", "silent after 0", "without switch")
+  var machine = machine_with("simulate a {trouble}")
+  machine.put(0, Span.at(9))
+  expect machine.arms[0].motion_for(-10).reply != :hit_switch
+
+  machine.fix(0)
+  expect machine.begin_move(0, -10) == Motion { distance: 9, reply: :hit_switch }
+}
+
 test "arms whose paths cross collide, unless the first has finished" {
   var machine = machine_with("")
   _ = machine.begin_move(0, -40)
