@@ -4,7 +4,7 @@
 // own. Moves are short so that an arm frees the space behind it as it goes, and so that one that
 // stops answering blocks as little as possible.
 import ./draft { Leg, Place }
-import ./sculpture { ArmId, Hazard, Sculpture }
+import ./sculpture { ArmId, Hazard }
 import ./span { Span, max_position }
 import ./tracker { Fault, Reply, Steps, Tracker, keeps_faults, learns_nothing, only_changed }
 
@@ -34,11 +34,11 @@ pub type Conductor {
   claim every method { keeps_faults(old @tracker, @tracker) }
   claim every method except [finish] { learns_nothing(old @tracker, @tracker) }
 
-pub fn Conductor.new(take sculpture: Sculpture, stride: Stride) -> Conductor {
-  claim result.tracker.sculpture == sculpture
+pub fn Conductor.new(take tracker: Tracker, stride: Stride) -> Conductor {
+  claim result.tracker == tracker
 
-  hazards = sculpture.hazards()
-  Conductor { tracker: Tracker.new(sculpture), hazards, stride }
+  hazards = tracker.sculpture.hazards()
+  Conductor { tracker, hazards, stride }
 }
 
 // What to plan from, or none if no plan is needed. Only ask while no arm is moving.

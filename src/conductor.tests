@@ -2,6 +2,7 @@ import random { Rng }
 import ./description
 import ./planner
 import ./samples
+import ./sculpture { Sculpture }
 
 // Returns false if no plan was needed.
 fn Conductor.plan(edit self) -> Bool {
@@ -11,7 +12,7 @@ fn Conductor.plan(edit self) -> Bool {
 }
 
 fn conductor_for(text: Str, stride: Stride) -> Conductor {
-  var conductor = Conductor.new(description.parse(text).sculpture, stride)
+  var conductor = Conductor.new(Tracker.new(description.parse(text).sculpture), stride)
   expect conductor.plan()
   conductor
 }
@@ -72,13 +73,21 @@ fn is_touching(sculpture: Sculpture, arms: [RealArm], arm: ArmId) -> Bool {
   })
 }
 
-// Runs the arms one step at a time, in a random order, and checks them after every step.
-fn rehearse(edit rng: Rng, sculpture: Sculpture, fault_chance: F64) -> Tracker {
-  var conductor = Conductor.new(sculpture, stride: 1 + rng.below(12))
-  var arms = sculpture.arms.map(arm => RealArm {
+fn real_arms(edit rng: Rng, sculpture: Sculpture) -> List<RealArm> {
+  sculpture.arms.map(arm => RealArm {
     position: arm.rough_range.low + rng.below(arm.rough_range.high - arm.rough_range.low + 1),
   })
+}
 
+fn rehearse(edit rng: Rng, sculpture: Sculpture, fault_chance: F64) -> Tracker {
+  var arms = real_arms(edit rng, sculpture)
+  carry_on(edit rng, Tracker.new(sculpture), edit arms, fault_chance)
+}
+
+// Runs the arms one step at a time, in a random order, and checks them after every step.
+fn carry_on(edit rng: Rng, known: Tracker, edit arms: [RealArm], fault_chance: F64) -> Tracker {
+  sculpture = known.sculpture
+  var conductor = Conductor.new(known, stride: 1 + rng.below(12))
   for _ in 0..1_000_000 {
     id = rng.below(arms.size)
     if arms[id].steps_left == 0 {
@@ -139,4 +148,30 @@ test "nor where they have to stay close" (seed: u64) {
   var rng = random.new(seed)
   sculpture = samples.linked_row(edit rng, arm_count: 4, band_count: 12)
   _ = rehearse(edit rng, sculpture, fault_chance: each(0.0, 0.001))
+}
+
+// Fixes some arms, and moves some anywhere at all, even into a neighbor. What it says is true.
+fn lend_a_hand(edit rng: Rng, edit tracker: Tracker, edit arms: [RealArm]) {
+  for id in 0..arms.size {
+    if rng.chance(0.5) and tracker.fix(id) { arms[id].steps_left = 0 }
+
+    travel = tracker.sculpture.arms[id].travel
+    position = rng.below(travel + 1)
+    range = Span {
+      low: max(position - rng.below(4), 0),
+      high: min(position + rng.below(4), travel),
+    }
+
+    if rng.chance(0.3) and tracker.put(id, range) { arms[id].position = position }
+  }
+}
+
+test "nor after a helping hand, while a silent arm may still be turning" (seed: u64) {
+  var rng = random.new(seed)
+  sculpture = samples.random_sculpture(edit rng, arm_count: 1 + rng.below(7), travel: 30)
+  var tracker = Tracker.new(sculpture), arms = real_arms(edit rng, sculpture)
+  for _ in 0..4 {
+    tracker = carry_on(edit rng, tracker, edit arms, fault_chance: 0.01)
+    lend_a_hand(edit rng, edit tracker, edit arms)
+  }
 }

@@ -78,7 +78,7 @@ fn wake_simulated(described: Description, options: Options) -> Tracker {
 
   with Rig = Machine.new(described.sculpture, described.setups, edit rng) {
     with Motors = SimulatedMotors { speed: options.speed }, Progress = commentary {
-      waking.wake(described.sculpture, options.stride, options.speed)
+      waking.wake(Tracker.new(described.sculpture), options.stride, options.speed)
     }
   }
 }

@@ -2,13 +2,14 @@ import random { Rng }
 import ./description
 import ./samples
 import ./sculpture { Sculpture }
+import ./span { Span }
 import ./tracker { Reply }
 
 // The plan for a sculpture, with a word such as "a>0" for each leg.
-fn plan_for(text: Str) -> Text {
-  sculpture = description.parse(text).sculpture
-  legs = plan(Tracker.new(sculpture))
-  legs.map(leg => "{sculpture.arms[leg.arm].name}>{leg.target}").join(" ")
+fn plan_for(text: Str) -> Text { plan_from(Tracker.new(description.parse(text).sculpture)) }
+
+fn plan_from(tracker: Tracker) -> Text {
+  plan(tracker).map(leg => "{tracker.sculpture.arms[leg.arm].name}>{leg.target}").join(" ")
 }
 
 test "an arm finds its switch before it's posed, even if it seems to be there already" {
@@ -417,4 +418,52 @@ test "arms that have to stay close are all posed, however many turns it takes" (
   var rng = random.new(seed)
   (arm_count, band_count) = each((2, 100), (5, 30), (40, 10))
   expect count_left_out(samples.linked_row(edit rng, arm_count, band_count)) == 0
+}
+
+// What's known once the plan has been carried out with no faults.
+fn carried_out(take tracker: Tracker) -> Tracker {
+  for leg in plan(tracker) {
+    steps = if leg.finds_switch() {
+      -leg.from.range.high - 1
+    } else {
+      leg.target - leg.from.range.low
+    }
+
+    expect tracker.start(leg.arm, steps)
+    tracker.finish(leg.arm, if leg.target == 0 { :hit_switch } else { :finished })
+  }
+
+  tracker
+}
+
+test "after a helping hand, a posed arm only moves to make room, and isn't homed again" {
+  var tracker = carried_out(
+    Tracker.new(
+      description.parse("""
+        arm a travel 99 near 0 pose 10
+        arm b travel 99 near 0 pose 50
+        arm c travel 99 near 0 pose 50
+        collide a 20..30 with b 40..55
+        """).sculpture
+    )
+  )
+  (position, legs) = each((15, "a>0 a>10"), (60, "b>56 a>0 a>10 b>50"))
+  expect tracker.put(0, Span.at(position))
+  expect plan_from(tracker) == legs
+}
+
+test "after a helping hand, no safe sequence of steps could home or pose one more" (seed: u64) {
+  set_time_limit(120s)
+  var rng = random.new(seed)
+  (arm_count, travel) = each((3, 7), (4, 5))
+  sculpture = samples.random_sculpture(edit rng, arm_count, travel)
+  var tracker = carried_out(partway_through(edit rng, sculpture))
+  for arm in 0..arm_count {
+    if rng.chance(0.5) { _ = tracker.fix(arm) }
+    if rng.chance(0.3) {
+      _ = tracker.put(arm, samples.random_span(edit rng, travel, max_width: 2))
+    }
+  }
+
+  expect_nothing_missed(tracker)
 }

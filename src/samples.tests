@@ -31,7 +31,7 @@ fn random_zone(edit rng: Rng, arm_count: Int, travel: Int) -> Zone {
   Zone { arm, span: random_span(edit rng, travel, max_width: travel / 2) }
 }
 
-fn random_span(edit rng: Rng, travel: Int, max_width: Int) -> Span {
+pub fn random_span(edit rng: Rng, travel: Int, max_width: Int) -> Span {
   width = rng.below(max_width + 1)
   low = rng.below(travel - width + 1)
   Span { low, high: low + width }

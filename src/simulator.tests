@@ -3,6 +3,7 @@ import tasks
 import ./description
 import ./report
 import ./samples
+import ./tracker { Tracker }
 import ./waking
 
 // Both arms start at 50, and collide if both are at 20.
@@ -125,7 +126,7 @@ test "the report is true of where the arms really are, and of what went wrong" (
   setups = List.filled_by(8, _ => samples.random_setup(edit rng))
   with Rig = Machine.new(sculpture, setups, edit rng) {
     with Motors = SimulatedMotors { speed: 100 } {
-      tracker = waking.wake(sculpture, stride: 1 + rng.below(12), speed: 100)
+      tracker = waking.wake(Tracker.new(sculpture), stride: 1 + rng.below(12), speed: 100)
       text = report.text(tracker, was_interrupted: false)
       for id, arm in sculpture.arms {
         real = Rig.arms[id]
@@ -148,7 +149,7 @@ test "an arm is only said to be unable to get past neighbors that have failed" (
   setups = List.filled_by(8, _ => samples.random_setup(edit rng))
   with Rig = Machine.new(sculpture, setups, edit rng) {
     with Motors = SimulatedMotors { speed: 100 } {
-      tracker = waking.wake(sculpture, stride: 1 + rng.below(12), speed: 100)
+      tracker = waking.wake(Tracker.new(sculpture), stride: 1 + rng.below(12), speed: 100)
       for line in report.text(tracker, was_interrupted: false).lines() {
         reason = line.cut_text("can't get past ").1 else continue
         for name in reason.cut_text(" to its ").0.split_text(", ") {

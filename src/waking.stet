@@ -5,7 +5,7 @@ import ./conductor { Conductor, Cue, Stride }
 import ./motors { Speed }
 import ./planner
 import ./progress { Progress }
-import ./sculpture { ArmId, Sculpture }
+import ./sculpture { ArmId }
 import ./tracker { Tracker }
 
 // No other task runs during one of these calls, so a sweep is checked and reserved in one go.
@@ -13,20 +13,23 @@ shared port Stage = Conductor { plan_request, follow, must_wait, next_cue, finis
 
 const move_ended = tasks.Notify.new()
 
-// Returns what's known of the arms once nothing more can be done. After a cancel, it lets the moves
-// that are under way end, and starts no more.
-pub fn wake(sculpture: Sculpture, stride: Stride, speed: Speed) -> Tracker {
+// Carries on from what's known of the arms, and returns what's known once nothing more can be done.
+// After a cancel, it lets the moves that are under way end, and starts no more.
+pub fn wake(known: Tracker, stride: Stride, speed: Speed) -> Tracker {
+  // There's one conductor, which starts from all that's known.
+  claim before Conductor.new(tracker, _) { tracker == known and Conductor.new never called }
+
   // The result is the conductor's own tracker, and nothing moves after it's taken.
   claim any Conductor.snapshot(_) returned tracker { tracker == result }
   claim before motors.move(_, _, _) { Conductor.snapshot never called }
 
-  with Stage = Conductor.new(sculpture, stride) {
+  with Stage = Conductor.new(known, stride) {
     // An arm has only one fault, so there's at most one new plan for each.
     while Stage.plan_request() is some(tracker) {
       // A plan can take a long time, and on another thread it can be canceled.
       legs = cores.compute(() => planner.plan(tracker)) else break
       Stage.follow(legs)
-      tasks.each_index(sculpture.arms.size, arm => drive(arm, speed))
+      tasks.each_index(known.tracks.size, arm => drive(arm, speed))
     }
 
     Stage.snapshot()

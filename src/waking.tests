@@ -13,7 +13,9 @@ import ./tracker { Steps }
 fn wake_simulated(described: Description, stride: Stride) -> Tracker {
   var rng = random.new(1)
   with Rig = Machine.new(described.sculpture, described.setups, edit rng) {
-    with Motors = SimulatedMotors { speed: 100 } { wake(described.sculpture, stride, speed: 100) }
+    with Motors = SimulatedMotors { speed: 100 } {
+      wake(Tracker.new(described.sculpture), stride, speed: 100)
+    }
   }
 }
 
@@ -73,7 +75,7 @@ test "lost and late calls never cause a collision or a hang" (seed: u8) {
   var machine = Machine.new(sculpture, List.filled(4, Setup {}), edit rng)
   with Rig = machine {
     with Motors = SimulatedMotors { speed: 100 } {
-      tracker = simulate(() => wake(sculpture, stride: 15, speed: 100))
+      tracker = simulate(() => wake(Tracker.new(sculpture), stride: 15, speed: 100))
       expect tracker.tracks.all(track => track.state is :resting | :faulty(:silent))
     }
   }
@@ -89,7 +91,7 @@ test "nor does any one of them, when two arms have to take turns" {
   var rng = random.new(1)
   with Rig = Machine.new(described.sculpture, described.setups, edit rng) {
     with Motors = SimulatedMotors { speed: 100 } {
-      tracker = simulate(() => wake(described.sculpture, stride: 15, speed: 100))
+      tracker = simulate(() => wake(Tracker.new(described.sculpture), stride: 15, speed: 100))
       expect tracker.tracks.all(track => track.state is :resting | :faulty(:silent))
       expect report.is_all_posed(tracker) or tracker.tracks.any(track => track.state is :faulty(_))
     }
@@ -139,7 +141,10 @@ test "an arm whose switch closes too early blocks all of its travel" with Motors
     arm b travel 99 near 80..90 pose 0
     collide a 90..99 with b 10..20
     """)
-  text = report.text(wake(described.sculpture, stride: 10, speed: 100), was_interrupted: false)
+  text = report.text(
+    wake(Tracker.new(described.sculpture), stride: 10, speed: 100),
+    was_interrupted: false,
+  )
   expect text.contains("a  at 0..99   wasn't where it was thought to be")
   expect text.contains("b  at 70..80  can't get past a to its switch")
 }
@@ -162,7 +167,7 @@ test "whatever the motors say, the run ends and the report names each arm once" 
   var rng = random.new(seed)
   sculpture = samples.solvable_sculpture(edit rng, arm_count: 4, travel: 12, reach: 3)
   with Motors = WildMotors { rng } {
-    text = report.text(wake(sculpture, stride: 6, speed: 100), was_interrupted: false)
+    text = report.text(wake(Tracker.new(sculpture), stride: 6, speed: 100), was_interrupted: false)
     for arm in sculpture.arms { expect text.count("\n  {arm.name} ") == 1 }
     expect not text.contains("past  to")
   }
