@@ -11,6 +11,9 @@ pub table Outcome | heading: Str {
   needs_a_hand    | "Need a helping hand"
 }
 
+// Why an arm needs a hand, and the arms that this names.
+pub data Reason { text: Text, named: List<ArmId> = [], might_be_touching: Bool = false }
+
 pub fn outcome_of(track: Track, arm: Arm) -> Outcome {
   claim (result == :posed) == is_posed(track, arm)
   claim (result == :stalled) == (track.state == :faulty(:stalled))
@@ -56,38 +59,40 @@ fn arms_with(tracker: Tracker, outcome: Outcome) -> List<ArmId> {
 }
 
 fn row_for(tracker: Tracker, layout: Draft, id: ArmId, was_interrupted: Bool) -> List<Text> {
-  arm = tracker.sculpture.arms[id]
-  track = tracker.tracks[id]
-  var row: List<Text> = ["  {arm.name}", "at {track.range}"]
-  if outcome_of(track, arm) is :needs_a_hand {
-    row.push(why_stuck(track, layout, id, was_interrupted))
-  }
-
+  var row: List<Text> = ["  {tracker.sculpture.arms[id].name}", "at {tracker.tracks[id].range}"]
+  if reason_for(tracker, layout, id, was_interrupted) is some(reason) { row.push(reason.text) }
   row
 }
 
-fn why_stuck(track: Track, layout: Draft, id: ArmId, was_interrupted: Bool) -> Text {
-  if track.state is :faulty(:silent) { return "stopped answering" }
-  if track.state is :faulty(:lost) { return "wasn't where it was thought to be" }
+// The report gives no reason for an arm that's posed or stalled.
+pub fn reason_for(tracker: Tracker, layout: Draft, id: ArmId, was_interrupted: Bool) -> Reason? {
+  track = tracker.tracks[id]
+  arm = tracker.sculpture.arms[id]
+  if outcome_of(track, arm) is not :needs_a_hand { return none }
+  if track.state is :faulty(:silent) { return Reason { text: "stopped answering" } }
+  if track.state is :faulty(:lost) { return Reason { text: "wasn't where it was thought to be" } }
+  if touching(layout, id) is some(reason) { return reason }
+  if was_interrupted { return Reason { text: "was interrupted" } }
 
-  touching = layout.blockers(id, track.range)
-  if not touching.is_empty() { return "might be touching {names(layout, touching)}" }
-  if was_interrupted { return "was interrupted" }
-
-  (goal, target) = if track.is_homed {
-    ("pose", layout.sculpture.arms[id].pose)
-  } else {
-    ("switch", 0)
-  }
-
+  (goal, target) = if track.is_homed { ("pose", arm.pose) } else { ("switch", 0) }
   blockers = layout.blockers(id, layout.places[id].sweep_to(target))
   immovable = blockers.filter(blocker => not layout.is_movable[blocker])
   if not immovable.is_empty() {
-    return "can't get past {names(layout, immovable)} to its {goal}"
+    return Reason {
+      text: "can't get past {names(layout, immovable)} to its {goal}",
+      named: immovable,
+    }
   }
 
   // The planner may have given up, so there could still be a way.
-  "found no way past {names(layout, blockers)} to its {goal}"
+  Reason { text: "found no way past {names(layout, blockers)} to its {goal}", named: blockers }
+}
+
+// Returns none if the arm is clear of all its neighbors.
+pub fn touching(layout: Draft, id: ArmId) -> Reason? {
+  named = layout.blockers(id, layout.places[id].range)
+  if named.is_empty() { return none }
+  Reason { text: "might be touching {names(layout, named)}", named, might_be_touching: true }
 }
 
 fn names(layout: Draft, arms: [ArmId]) -> Text {

@@ -1,0 +1,41 @@
+// Tells the sculptor which arm to go to first.
+import ./draft { Draft }
+import ./report
+import ./sculpture { ArmId }
+import ./tracker { Tracker }
+
+// Has a line for each arm that has failed or might be touching, with the one that holds up the most
+// arms first. None of them may be moving.
+pub fn text(tracker: Tracker) -> Text {
+  layout = Draft.new(tracker)
+  var to_help = List<ArmId>(), named_by = List.filled(tracker.tracks.size, List<ArmId>())
+  for id, track in tracker.tracks {
+    reason = report.reason_for(tracker, layout, id, was_interrupted: false)
+    if track.state is :faulty(_) or reason?.might_be_touching == true { to_help.push(id) }
+    if reason is some(given) {
+      for named in given.named { named_by[named].push(id) }
+    }
+  }
+
+  to_help
+    .map(id => (id, count_held_up(named_by, id)))
+    .sorted_by(((id, count)) => (-count, id))
+    .map(((id, count)) => "Help {tracker.sculpture.arms[id].name}: holds up {count}\n")
+    .join("")
+}
+
+// An arm holds up every other arm whose reason names it, or names an arm that it holds up.
+fn count_held_up(named_by: [List<ArmId>], arm: ArmId) -> Int {
+  var is_reached = List.filled(named_by.size, false), to_visit: List<ArmId> = [arm], count = 0
+  is_reached[arm] = true
+  while to_visit.pop() is some(visited) {
+    for held in named_by[visited] {
+      if is_reached[held] { continue }
+      is_reached[held] = true
+      to_visit.push(held)
+      count += 1
+    }
+  }
+
+  count
+}
