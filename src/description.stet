@@ -17,7 +17,7 @@ pub data Description { sculpture: Sculpture, setups: List<Setup> }
 pub data InvalidLine { number: Int, message: Text }
 
 // What's wrong with a line whose number isn't known yet.
-type Mistake { message: Text }
+pub data Mistake { message: Text }
 
 // What the lines so far have said.
 type Reader {
@@ -66,7 +66,7 @@ pub fn parse(text: Str) -> Description {
   Description { sculpture, setups: reader.setups }
 }
 
-fn words_before_comment(line: Str) -> List<Str> {
+pub fn words_before_comment(line: Str) -> List<Str> {
   claim if succeeds { result == words_of(line) }
 
   (content, comment) = line.cut('#')
@@ -172,14 +172,14 @@ fn Reader.id_of(self, name: Str) -> ArmId {
   @ids.get(name) else refuse("no earlier line has an arm named {name}")
 }
 
-fn check_within_travel(span: Span, name: Str, travel: Position) {
+pub fn check_within_travel(span: Span, name: Str, travel: Position) {
   if span.high > travel {
     refuse("{span} goes past the end of {name}'s travel, at {travel}")
   }
 }
 
 // Reads LOW..HIGH, or a single position.
-fn parse_span(text: Str) -> Span {
+pub fn parse_span(text: Str) -> Span {
   claim if succeeds { spells_span(text, result) }
 
   (first, last) = text.cut_text("..")
@@ -199,11 +199,11 @@ fn parse_position(text: Str) -> Position {
   refuse("expected a whole number of steps from 0 to {max_position}, but found \"{text}\"")
 }
 
-fn refuse(message: Str) -> never { fail Mistake { message } }
+pub fn refuse(message: Str) -> never { fail Mistake { message } }
 
 // The rest of this file defines the words that the claims use.
 
-spec fn words_of(line: [u8]) -> [List<u8>] { line.cut('#').0.word_list() }
+pub spec fn words_of(line: [u8]) -> [List<u8>] { line.cut('#').0.word_list() }
 
 spec fn begins_with(words: [List<u8>], keyword: [u8]) -> Bool {
   words.size > 0 and words[0] == keyword
@@ -222,7 +222,7 @@ spec fn lines_of(keyword: [u8], lines: [Str]) -> [Str] {
 
 spec fn spells_number(word: [u8], number: Int) -> Bool { word.parse_digits(10) == number }
 
-spec fn spells_span(word: [u8], span: Span) -> Bool {
+pub spec fn spells_span(word: [u8], span: Span) -> Bool {
   dots = first_split_index(word, "..", 0)
   if dots < 0 {
     spells_number(word, span.low) and span.high == span.low
