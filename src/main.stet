@@ -12,6 +12,7 @@ import ./motors { Motors, Speed }
 import ./progress { Commentary, Progress }
 import ./report
 import ./sculpture { Sculpture }
+import ./session { Ending }
 import ./simulator { Machine, Rig, SimulatedMotors }
 import ./tracker { Tracker }
 import ./waking
@@ -51,7 +52,8 @@ data Options {
   stride: Stride = 50,   // the most steps in one move
   seed: u64 = 1,         // chooses where in their rough ranges the simulated arms really are
   quiet: Bool,           // print only the final report
-}
+  hands: Bool,           // pause for help, and read put, fix and go from standard input
+} where not (hands and file.path() is none), "--hands reads standard input, so FILE can't be -"
 
 Options is cli.Cli { file as "FILE", quiet as "-q --quiet" }
 
@@ -68,7 +70,7 @@ fn load(file: cli.FileOrDash) -> Description {
   described
 }
 
-fn wake_simulated(described: Description, options: Options) -> Tracker {
+fn wake_simulated(described: Description, options: Options) -> Ending {
   var rng = random.new(options.seed)
   commentary = Commentary {
     names: described.sculpture.arms.map(arm => arm.name),
@@ -78,7 +80,7 @@ fn wake_simulated(described: Description, options: Options) -> Tracker {
 
   with Rig = Machine.new(described.sculpture, described.setups, edit rng) {
     with Motors = SimulatedMotors { speed: options.speed }, Progress = commentary {
-      waking.wake(Tracker.new(described.sculpture), options.stride, options.speed)
+      session.run(Tracker.new(described.sculpture), options.stride, options.speed, options.hands)
     }
   }
 }
@@ -87,26 +89,35 @@ fn report_error(exit_code: u8, message: Str) -> u8 {
   io.report(exit_code, "wake: {system.unquoted_line(message)}")
 }
 
+fn write_last_report(tracker: Tracker, was_interrupted: Bool) {
+  claim if succeeds { io.write_stdout returned _ }
+  claim before io.write_stdout(bytes) {
+    any report.text(reported, _) returned text { reported == tracker and text.bytes == bytes }
+  }
+
+  io.write_stdout(report.text(tracker, was_interrupted))
+}
+
+fn report_lost(error: io.Error) -> u8 {
+  report_error(exit_report_lost, "the report was lost: {error}")
+}
+
 fn main() -> u8 {
-  // Apart from --help, 0 means that every arm is posed and that the report was written.
+  // Apart from --help, 0 means that every arm is posed and that the last report was written.
   claim if result == 0 {
     cli.read<Options> failed _
-      or (io.write_stdout returned _
-        and any waking.wake(_, _, _) returned tracker { report.has_every_arm_posed(tracker) })
+      or (write_last_report returned _
+        and any session.run returned ending { report.has_every_arm_posed(ending.tracker) })
   }
 
-  // Once the report is written, the exit code says only whether every arm is posed.
-  claim not (io.write_stdout returned _) or any waking.wake(_, _, _) returned tracker {
-    result == if report.has_every_arm_posed(tracker) { 0 } else { 1 }
+  // Once that's written, the exit code says only whether every arm is posed.
+  claim not (write_last_report returned _) or any session.run returned ending {
+    result == if report.has_every_arm_posed(ending.tracker) { 0 } else { 1 }
   }
 
-  // What's written is the report on that same run.
-  claim before io.write_stdout(bytes) {
-    any report.text(_, _) returned text { text.bytes == bytes }
-  }
-
-  claim before report.text(reported, _) {
-    any waking.wake(_, _, _) returned tracker { tracker == reported }
+  // It's the report on that same run.
+  claim before write_last_report(reported, _) {
+    any session.run returned ending { ending.tracker == reported }
   }
 
   options = cli.read<Options>("wake") catch e { return cli.report(e) }
@@ -114,13 +125,22 @@ fn main() -> u8 {
 
   // There's time for the moves that are under way to end, with plenty to spare.
   grace = motors.time_limit(options.stride, options.speed) + 30s
-  (tracker, received) =
-    sockets.until_signal([:int, :term, :hup], grace, () => wake_simulated(described, options))
-  if received is some(signal) { Signals.exit_with_signal(signal) }
-
-  io.write_stdout(report.text(tracker, was_interrupted: received is not none)) catch e {
-    return report_error(exit_report_lost, "the report was lost: {e}")
+  (ending, received) = sockets.until_signal(
+    [:int, :term, :hup],
+    grace,
+    () => wake_simulated(described, options),
+  ) catch e {
+    return report_lost(e)
   }
 
-  if report.is_all_posed(tracker) { 0 } else { exit_not_all_posed }
+  if received is some(signal) { Signals.exit_with_signal(signal) }
+
+  was_interrupted = match ending.stop {
+    :after_moves => received is not none
+    :in_pause => false
+    :after_help => true
+  }
+
+  write_last_report(ending.tracker, was_interrupted) catch e { return report_lost(e) }
+  if report.is_all_posed(ending.tracker) { 0 } else { exit_not_all_posed }
 }

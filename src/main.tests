@@ -176,3 +176,245 @@ test "bad input is refused before anything moves" with scenarios {
     expect run_command("one {each("--speed", "--stride")} 0").exit_code == 2
   })
 }
+
+const quartet = """
+  arm heron travel 900 near 300..400 pose 200
+  arm wren travel 900 near 0..50 pose 600
+  arm kite travel 900 near 500..560 pose 100
+  arm owl travel 900 near 0..5 pose 700
+  collide heron 100..150 with wren 0..99
+  collide kite 450..600 with owl 10..650
+
+  """
+
+const stalling_kite = quartet + "simulate kite stalling after 10\n"
+
+const kite_stalled = """
+  In the opening pose: 2 of 4
+    heron  at 200
+    wren   at 600
+  Stalled: 1 of 4
+    kite  at 450..560
+  Need a helping hand: 1 of 4
+    owl  at 0  can't get past kite to its pose
+
+  """
+
+const kite_pause = kite_stalled + "Help kite: holds up 1\nWaiting for go\n"
+
+const kite_fixed = """
+  In the opening pose: 2 of 4
+    heron  at 200
+    wren   at 600
+  Stalled: 0 of 4
+  Need a helping hand: 2 of 4
+    kite  at 450..560  was interrupted
+    owl   at 0         was interrupted
+
+  """
+
+const quartet_posed = """
+  In the opening pose: 4 of 4
+    heron  at 200
+    wren   at 600
+    kite   at 100
+    owl    at 700
+  Stalled: 0 of 4
+  Need a helping hand: 0 of 4
+
+  """
+
+const go_refused =
+  "go is refused after a bad line, in case an arm was moved. Check, and say go again"
+
+fn run_with_hands(described: Str, input: [u8]) -> CommandResult {
+  write_file("s.txt", described)
+  run_command("s.txt --hands --speed 100000 -q", input: input)
+}
+
+test "a fixed arm carries on, and no more is read once every arm is posed" with scenarios {
+  with_tool(() => {
+    expect run_with_hands(
+      stalling_kite,
+      "# a twig was in the gear\n\nfix kite\ngo\nthis is never read\n",
+    ) == CommandResult { stdout: "{kite_pause}kite is fixed\n{quartet_posed}" }
+    expect run_with_hands(one_arm, "nor is this\n") == CommandResult { stdout: one_arm_posed }
+  })
+}
+
+test "a stalled arm that's put aside lets its neighbor by, and is still stalled" with scenarios {
+  aside = """
+    In the opening pose: 3 of 4
+      heron  at 200
+      wren   at 600
+      owl    at 700
+    Stalled: 1 of 4
+      kite  at 700..720
+    Need a helping hand: 0 of 4
+
+    """
+  with_tool(() => {
+    expect run_with_hands(stalling_kite, "put kite 700..720\ngo\n") == CommandResult {
+      exit_code: 1,
+      stdout: "{kite_pause}kite is at 700..720\n{aside}Help kite: holds up 0\nWaiting for go\n{aside}",
+    }
+  })
+}
+
+test "arms that might be touching are told apart, a pair in each pause" with scenarios {
+  described = """
+    arm dove travel 900 near 400..500 pose 100
+    arm crow travel 900 near 400..500 pose 800
+    arm auk travel 900 near 100..300 pose 50
+    arm jay travel 900 near 100..300 pose 600
+    arm tern travel 900 near 500..520 pose 400
+    collide dove 480..520 with crow 380..420
+    collide auk 250..300 with jay 100..120
+    collide tern 200..220 with auk 140..160
+    simulate dove at 490
+    simulate crow at 410
+    simulate auk at 150
+    simulate jay at 200
+    """
+  input = "put auk 145..155\ngo\nput dove 485..495\nput dove 440..460\ngo\n"
+  with_tool(() => {
+    expect run_with_hands(described, input) == CommandResult {
+      stdout: """
+        In the opening pose: 0 of 5
+        Stalled: 0 of 5
+        Need a helping hand: 5 of 5
+          dove  at 400..500  might be touching crow
+          crow  at 400..500  might be touching dove
+          auk   at 100..300  might be touching jay
+          jay   at 100..300  might be touching auk
+          tern  at 500..520  found no way past auk to its switch
+        Help auk: holds up 2
+        Help jay: holds up 2
+        Help dove: holds up 1
+        Help crow: holds up 1
+        Waiting for go
+        auk is at 145..155
+        In the opening pose: 3 of 5
+          auk   at 50
+          jay   at 600
+          tern  at 400
+        Stalled: 0 of 5
+        Need a helping hand: 2 of 5
+          dove  at 400..500  might be touching crow
+          crow  at 400..500  might be touching dove
+        Help dove: holds up 1
+        Help crow: holds up 1
+        Waiting for go
+        dove is at 485..495, and might be touching crow
+        dove is at 440..460
+        In the opening pose: 5 of 5
+          dove  at 100
+          crow  at 800
+          auk   at 50
+          jay   at 600
+          tern  at 400
+        Stalled: 0 of 5
+        Need a helping hand: 0 of 5
+
+        """,
+    }
+  })
+}
+
+test "an arm that stopped answering has to be fixed before it's put" with scenarios {
+  silent = """
+    In the opening pose: 2 of 4
+      heron  at 200
+      wren   at 600
+    Stalled: 0 of 4
+    Need a helping hand: 2 of 4
+      kite  at 450..560  stopped answering
+      owl   at 0         can't get past kite to its pose
+    Help kite: holds up 1
+    Waiting for go
+
+    """
+  input = "put kite 40..60\ngo\nfix kite\nput kite 40..60\ngo\n"
+  with_tool(() => {
+    expect run_with_hands(quartet + "simulate kite silent after 10", input) == CommandResult {
+      stdout: "{silent}kite is fixed\nkite is at 40..60\n{quartet_posed}",
+      stderr: """
+        wake: line 1: kite stopped answering and may still be moving, so fix it first
+        wake: line 2: {go_refused}
+
+        """,
+    }
+  })
+}
+
+test "the first go after a mistyped line is refused" with scenarios {
+  with_tool(() => {
+    expect run_with_hands(stalling_kite, "put kyte 0..10\nfix kite\ngo\n") == CommandResult {
+      exit_code: 1,
+      stdout: "{kite_pause}kite is fixed\n{kite_fixed}",
+      stderr: "wake: line 1: there's no arm named kyte\nwake: line 3: {go_refused}\n",
+    }
+  })
+}
+
+test "an arm that's put at its pose isn't posed, and a refused put changes nothing" with scenarios {
+  rest = """
+    heron is at 200
+    owl is at 500..520, and might be touching kite
+    In the opening pose: 1 of 4
+      wren  at 600
+    Stalled: 1 of 4
+      kite  at 450..560
+    Need a helping hand: 2 of 4
+      heron  at 200       was interrupted
+      owl    at 500..520  might be touching kite
+
+    """
+  input = "put heron 200\nput wren 0..901\nput owl 500..520\n"
+  with_tool(() => {
+    expect run_with_hands(stalling_kite, input) == CommandResult {
+      exit_code: 1,
+      stdout: kite_pause + rest,
+      stderr: "wake: line 2: 0..901 goes past the end of wren's travel, at 900\n",
+    }
+  })
+}
+
+test "with no help the reasons stay, and lines count on from one pause to the next" with scenarios {
+  described = """
+    arm lark travel 900 near 20..30 pose 500
+    arm rook travel 900 near 200..210 pose 700
+    arm swan travel 420 near 400..420 pose 100
+    arm gull travel 900 near 300..310 pose 800
+    collide swan 300..399 with rook 100..300
+    collide gull 100..299 with swan 380..420
+    simulate lark without switch
+    simulate rook stalling after 0
+    """
+  reported = """
+    In the opening pose: 0 of 4
+    Stalled: 2 of 4
+      lark  at 0..30
+      rook  at 150..210
+    Need a helping hand: 2 of 4
+      swan  at 400..420  can't get past rook to its switch
+      gull  at 300..310  found no way past swan to its switch
+
+    """
+  pause = "{reported}Help rook: holds up 2\nHelp lark: holds up 0\nWaiting for go\n"
+  with_tool(() => {
+    expect run_with_hands(described, "go\nfix swan\n") == CommandResult {
+      exit_code: 1,
+      stdout: pause + pause + reported,
+      stderr: "wake: line 2: swan hasn't failed\n",
+    }
+  })
+}
+
+test "--hands is refused if the description is on standard input" with scenarios {
+  with_tool(() => {
+    result = run_command("- --hands", input: quartet)
+    expect result.exit_code == 2 and result.stdout == ""
+    expect result.stderr.contains("--hands reads standard input, so FILE can't be -")
+  })
+}

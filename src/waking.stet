@@ -15,7 +15,7 @@ const move_ended = tasks.Notify.new()
 
 // Carries on from what's known of the arms, and returns what's known once nothing more can be done.
 // After a cancel, it lets the moves that are under way end, and starts no more.
-pub fn wake(known: Tracker, stride: Stride, speed: Speed) -> Tracker {
+pub fn wake(take known: Tracker, stride: Stride, speed: Speed) -> Tracker {
   // There's one conductor, which starts from all that's known.
   claim before Conductor.new(tracker, _) { tracker == known and Conductor.new never called }
 
@@ -23,13 +23,14 @@ pub fn wake(known: Tracker, stride: Stride, speed: Speed) -> Tracker {
   claim any Conductor.snapshot(_) returned tracker { tracker == result }
   claim before motors.move(_, _, _) { Conductor.snapshot never called }
 
+  arm_count = known.tracks.size
   with Stage = Conductor.new(known, stride) {
     // An arm has only one fault, so there's at most one new plan for each.
     while Stage.plan_request() is some(tracker) {
       // A plan can take a long time, and on another thread it can be canceled.
       legs = cores.compute(() => planner.plan(tracker)) else break
       Stage.follow(legs)
-      tasks.each_index(known.tracks.size, arm => drive(arm, speed))
+      tasks.each_index(arm_count, arm => drive(arm, speed))
     }
 
     Stage.snapshot()
