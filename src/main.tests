@@ -1,6 +1,10 @@
 // These tests run the real main on a simulated machine.
 import sim
-import server/scenarios { CommandResult, run_command, start_command, wait, write_file }
+import unix { SignalKind }
+import server/scenarios {
+  CommandResult, HostProcess, becomes_true, run_command, start_command, wait, write_file,
+}
+import ./samples
 
 const aviary: [u8] = embed "../examples/aviary.txt"
 
@@ -416,5 +420,106 @@ test "--hands is refused if the description is on standard input" with scenarios
     result = run_command("- --hands", input: quartet)
     expect result.exit_code == 2 and result.stdout == ""
     expect result.stderr.contains("--hands reads standard input, so FILE can't be -")
+  })
+}
+
+// Starts a run whose input stays open, and waits for its first pause.
+fn start_paused() -> HostProcess {
+  write_file("s.txt", stalling_kite)
+  process = start_command("s.txt --hands")
+  expect becomes_true(1m, () => process.stdout() == kite_pause)
+  process
+}
+
+test "each line is answered as it comes, and nothing moves until go is accepted" with scenarios {
+  with_tool(() => {
+    process = start_paused()
+    news = process.stderr()
+    process.type_text("fix kite\n")
+    expect becomes_true(1s, () => process.stdout() == "{kite_pause}kite is fixed\n")
+
+    process.type_text("fix kite\ngo\ngo")
+    wait(1h)
+    expect process.stderr()
+      == "{news}wake: line 2: kite hasn't failed\nwake: line 3: {go_refused}\n"
+
+    process.type_text("\n")
+    expect process.wait_for_exit(1m) == 0
+    expect process.stdout() == "{kite_pause}kite is fixed\n{quartet_posed}"
+    expect not process.stderr().trim_prefix(news).contains("heron")
+  })
+}
+
+test "a signal ends a pause, whose reasons stay unless there was help" with scenarios {
+  (signal, exit_code) = each((SignalKind.int, 130), (:term, 143), (:hup, 129))
+  (typed, rest) = each(
+    ("", kite_stalled),
+    ("fix owl\nfix kite", kite_stalled),
+    ("fix kite\ngo", "kite is fixed\n{kite_fixed}"),
+  )
+  with_tool(() => {
+    process = start_paused()
+    process.type_text(typed)
+    wait(1h)
+    process.signal(signal)
+    expect process.wait_for_exit(1s) == exit_code
+    expect process.stdout() == kite_pause + rest
+  })
+}
+
+test "a signal while the arms are moving means no pause, before a go or after one" with scenarios {
+  sim.set_max_delay(0ms)
+  pauses = each(0, 1)
+  with_tool(() => {
+    write_file("s.txt", stalling_kite)
+    process = start_command("s.txt --hands")
+    process.type_text("fix kite\ngo\n")
+    expect becomes_true(1m, () => process.stdout().count("kite is fixed") == pauses)
+    wait(500ms)
+    process.signal(:int)
+    expect process.wait_for_exit(2s) == 130
+    expect process.stdout().count("Waiting for go") == pauses
+    expect process.stdout().ends_with("was interrupted\n")
+  })
+}
+
+test "if nobody can see the answers, the run ends without going on" with scenarios {
+  with_tool(() => {
+    process = start_paused()
+    process.close_output()
+    process.type_text("fix kite\ngo\n")
+    expect process.wait_for_exit(1m) == 3
+    expect process.stderr().contains("the report was lost")
+    expect not process.stderr().contains("kite found its switch")
+  })
+}
+
+// The simulator stops the program if two arms could have touched, and it makes every put true.
+test "whatever is typed, no arms collide, and each bad line gets its own message" (seed: u64)
+    with scenarios {
+  var rng = random.new(seed)
+  sculpture = samples.random_sculpture(edit rng, arm_count: 5, travel: 30)
+  var lines = sculpture.arms.map(arm => samples.arm_line(arm))
+  for collision in sculpture.collisions { lines.push(samples.collide_line(sculpture, collision)) }
+  lines.push("simulate arm0 stalling after {rng.below(40)}")
+  lines.push("simulate arm1 silent after {rng.below(40)}")
+  lines.push("simulate arm2 without switch")
+
+  typed = List.filled_by(40, _ => match rng.below(5) {
+    0 => "put arm{rng.below(5)} {samples.random_span(edit rng, travel: 31, max_width: 4)}"
+    1 => "fix arm{rng.below(4)}"
+    else => "go"
+  })
+
+  with_tool(() => {
+    write_file("s.txt", lines.join("\n"))
+    result = run_command("s.txt --hands -q --stride 7", input: typed.join("\n"))
+    is_posed = result.stdout.contains("In the opening pose: 5 of 5")
+    expect result.exit_code == if is_posed { 0 } else { 1 }
+
+    // A line gets an answer, a message or a new pause, and just one of them.
+    signs = [" is at ", " is fixed\n", "Waiting for go\n"]
+    responses = signs.sum(sign => result.stdout.count(sign)) + result.stderr.count("wake: line ")
+    expect if is_posed { responses <= typed.size } else { responses == typed.size + 1 }
   })
 }

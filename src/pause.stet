@@ -57,6 +57,8 @@ pub fn Pause.hear(edit self, line: [u8]) -> Instruction? {
 
 fn Pause.apply(edit self, line: [u8]) -> Instruction? {
   given = try instruction.parse(line, @tracker.sculpture.arms)
+
+  // allow(slow-guard): it checks once for each line that no arm is moving.
   match given {
     :put(arm, range) => if not @tracker.put(arm, range) {
       refuse("{@name_of(arm)} stopped answering and may still be moving, so fix it first")

@@ -66,7 +66,32 @@ awk 'BEGIN {
 expect_exit 1 "$PROGRAM" walled --speed 4000 --quiet
 expect_text out 'Need a helping hand: 40 of 41'
 
-# The next two stop the program with SIGTERM, since a job in the background ignores Ctrl-C.
+# With --hands, it reads no further than the go that poses the last arm.
+quartet=$(dirname "$0")/../examples/quartet.txt
+printf 'fix kite\ngo\nleft over\n' > typed
+help_and_read_on() { cat typed | { "$PROGRAM" "$quartet" --hands --speed 40000 && cat; }; }
+expect_exit 0 help_and_read_on
+expect_text out 'In the opening pose: 4 of 4'
+expect_text out 'left over'
+
+# Input that can't be read ends a pause.
+expect_exit 1 "$PROGRAM" "$quartet" --hands --speed 40000 --quiet < .
+expect_text err 'standard input'
+
+# A thousand arms might be touching in pairs, until each has been put.
+awk 'BEGIN {
+  for (i = 0; i < 1000; i++) {
+    print "arm a" i " travel 4294967295 near 0..4294967295 pose 0"
+    if (i % 2) print "collide a" i - 1 " 4294967295 with a" i " 4294967295"
+    print "put a" i " 0..4294967294" > "typed"
+  }
+  print "go" > "typed"
+}' > heap
+expect_exit 0 "$PROGRAM" heap --hands --stride 4294967295 --speed 9223372036854775807 -q < typed
+expect_text out 'Help a999: holds up 1'
+expect_text out 'In the opening pose: 1000 of 1000'
+
+# The next three stop the program with SIGTERM, since a job in the background ignores Ctrl-C.
 
 # Forty arms with 38,000 collide lines take about a minute to plan. The free one would move first.
 awk 'BEGIN {
@@ -105,6 +130,21 @@ expect_exit 143 stop_while_printing
 tr -s 'a ' < out > squeezed
 expect_text squeezed ' a at 0 was interrupted'
 expect_text squeezed ' b at 50 was interrupted'
+
+# The message about a long bad line fills a pipe in the same way. The lines after it are ready to be
+# read, but the signal came before them.
+awk 'BEGIN {
+  for (name = "a"; length(name) < 100000; ) name = name name
+  print "fix " name "\nfix kite\ngo\ngo"
+}' > typed
+stop_while_refusing() {
+  "$PROGRAM" "$quartet" --hands --speed 40000 --quiet < typed 2> news &
+  { head -c 1; kill $!; sleep 1; cat; } < news > /dev/null
+  wait $!
+}
+expect_exit 143 stop_while_refusing
+tail -n 1 out > last
+expect_text last "can't get past kite to its pose"
 
 expect_exit 2 "$PROGRAM" missing
 expect_text err 'no such file or folder'
