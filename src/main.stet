@@ -9,6 +9,7 @@ import system
 import ./conductor { Stride }
 import ./description { Description }
 import ./motors { Motors, Speed }
+import ./pause
 import ./progress { Commentary, Progress }
 import ./report
 import ./sculpture { Sculpture }
@@ -20,14 +21,23 @@ import ./waking
 // Nothing turns a motor except an arm's task, which only makes the moves that it's cued to.
 claim never uses Motors except [motors.move]
 claim never uses motors.move except [waking.drive]
+claim never uses waking.drive except [waking.wake]
+claim never uses waking.wake except [session.run]
 
-// The reply to such a move is the only evidence that the tracker gets.
+// The tracker's only evidence is the reply to such a move, or a line that's typed in a pause.
 claim never uses waking.Stage.finish except [waking.drive]
 claim never uses Tracker.finish except [conductor.Conductor.finish]
 claim never uses conductor.Conductor.finish except [waking.drive]
+claim never uses Tracker.put except [pause.Pause.hear]
+claim never uses Tracker.fix except [pause.Pause.hear]
+claim never uses pause.Pause.hear except [session.wait_for_go]
 
 // There's one tracker for the whole run.
 claim before Tracker.new(_) { Tracker.new never called }
+
+claim before session.run(start, _, _, _) {
+  session.run never called and any Tracker.new(_) returned tracker { tracker == start }
+}
 
 // The tracker and the simulator are both given the whole sculpture that was read.
 claim before description.parse(text) {
@@ -40,6 +50,9 @@ claim before Machine.new(sculpture, _, _) { is_described(sculpture) }
 spec fn is_described(sculpture: Sculpture) -> Bool {
   any description.parse(_) returned described { described.sculpture == sculpture }
 }
+
+// Apart from --help, only a pause and the last report write to standard output.
+claim never uses Stdout except [cli.read, cli.report, session.wait_for_go, write_last_report]
 
 const exit_not_all_posed: u8 = 1
 const exit_bad_input: u8 = 2

@@ -4,7 +4,8 @@ import ./instruction { Instruction }
 import ./sculpture { ArmId }
 import ./tracker { Tracker, is_fixed, is_put }
 
-pub type Pause {
+// It's unique so that no line can be given to a copy.
+pub unique type Pause {
   pub readonly tracker: Tracker,
   pub readonly was_helped: Bool = false,    // A put or a fix was accepted.
   pub readonly has_bad_line: Bool = false,  // There has been one since the last go.
@@ -69,6 +70,13 @@ fn Pause.apply(edit self, line: [u8]) -> Instruction? {
 
   @was_helped = true
   given
+}
+
+// Returns all that's now known of the arms.
+pub fn Pause.end(take self) -> Tracker {
+  claim result == (old self).tracker
+
+  @tracker
 }
 
 fn Pause.name_of(self, arm: ArmId) -> Str { @tracker.sculpture.arms[arm].name }

@@ -16,9 +16,9 @@ fn new_pause() -> Pause {
 fn verdicts(lines: Str) -> Text {
   var pause = new_pause(), marks = ""
   for line in lines.split(';') {
-    before = pause
+    before = (pause.tracker, pause.was_helped)
     _ = pause.hear(line) catch _ {
-      expect pause.tracker == before.tracker and pause.was_helped == before.was_helped
+      expect (pause.tracker, pause.was_helped) == before
       marks.add("-")
       continue
     }

@@ -5,7 +5,7 @@ import tasks
 import ./conductor { Stride }
 import ./draft { Draft }
 import ./holdups
-import ./motors { Speed }
+import ./motors { Motors, Speed }
 import ./pause { Pause }
 import ./report
 import ./sculpture { ArmId }
@@ -21,8 +21,38 @@ pub type Stop =
 
 pub data Ending { tracker: Tracker, stop: Stop }
 
+type Next = carry_on(Tracker) | end(Ending)
+
 // Fails if a pause's output can't be written.
 pub fn run(take start: Tracker, stride: Stride, speed: Speed, may_pause: Bool) -> Ending {
+  // Moving and pausing take turns. Each goes on from all that the other learned, and after a pause
+  // the arms only move if it ended with go.
+  claim before waking.wake(known, _, _) {
+    wait_for_go.calls.size == waking.wake.calls.size
+      and if waking.wake called {
+        last wait_for_go returned :carry_on(helped) and helped == known
+      } else {
+        known == start
+      }
+  }
+
+  claim before wait_for_go(known, _) {
+    waking.wake.calls.size == wait_for_go.calls.size + 1
+      and last waking.wake returned woken
+      and woken == known
+  }
+
+  claim if not may_pause { wait_for_go never called }
+
+  // The result is from whichever came last.
+  claim if succeeds {
+    if waking.wake.calls.size == wait_for_go.calls.size {
+      last wait_for_go returned :end(ending) and ending == result
+    } else {
+      last waking.wake returned woken and woken == result.tracker
+    }
+  }
+
   var tracker = start, lines_read = 0
   loop {
     tracker = waking.wake(tracker, stride, speed)
@@ -30,20 +60,39 @@ pub fn run(take start: Tracker, stride: Stride, speed: Speed, may_pause: Bool) -
       return Ending { tracker, stop: :after_moves }
     }
 
-    var pause = Pause.new(tracker)
-    was_go = wait_for_go(edit pause, edit lines_read)
-    tracker = pause.tracker
-    if not was_go {
-      return Ending { tracker, stop: if pause.was_helped { :after_help } else { :in_pause } }
+    match wait_for_go(tracker, edit lines_read) {
+      :carry_on(helped) => tracker = helped
+      :end(ending) => return ending
     }
   }
 }
 
-// Returns false if the input ended or a signal came first.
-fn wait_for_go(edit pause: Pause, edit lines_read: Int) -> Bool {
-  reported = report.text(pause.tracker, was_interrupted: false)
-  say("{reported}{holdups.text(pause.tracker)}Waiting for go\n")
+// The run ends here if the input ends, or a signal comes, before a go is accepted.
+fn wait_for_go(take known: Tracker, edit lines_read: Int) -> Next {
+  claim never uses Motors
+  claim if succeeds and result is :carry_on(_) { last Pause.hear returned some(:go) }
 
+  // There's one pause, which starts from all that's known, and the result is what it learned.
+  claim before Pause.new(tracker) { tracker == known and Pause.new never called }
+  claim if succeeds {
+    last Pause.end returned learned and match result {
+      :carry_on(tracker) => tracker == learned
+      :end(ending) => ending.tracker == learned
+    }
+  }
+
+  // Each line is heard once, as it was typed.
+  claim before Pause.hear(_, line) {
+    last next_line returned some(typed)
+      and typed == line
+      and next_line.calls.size == Pause.hear.calls.size + 1
+  }
+
+  claim before next_line() { next_line.calls.size == Pause.hear.calls.size }
+
+  say("{report.text(known, was_interrupted: false)}{holdups.text(known)}Waiting for go\n")
+
+  var pause = Pause.new(known)
   while next_line() is some(line) {
     lines_read += 1
     accepted = pause.hear(line) catch mistake {
@@ -61,11 +110,12 @@ fn wait_for_go(edit pause: Pause, edit lines_read: Int) -> Bool {
         Rig.fix(arm)
         say("{pause.tracker.sculpture.arms[arm].name} is fixed\n")
       }
-      some(:go) => return true
+      some(:go) => return :carry_on(pause.end())
     }
   }
 
-  false
+  stop: Stop = if pause.was_helped { :after_help } else { :in_pause }
+  :end(Ending { tracker: pause.end(), stop })
 }
 
 fn whereabouts(tracker: Tracker, arm: ArmId) -> Text {
@@ -76,6 +126,11 @@ fn whereabouts(tracker: Tracker, arm: ArmId) -> Text {
 
 // Returns none at the end of the input, or after a signal. It doesn't read ahead.
 fn next_line() -> List<u8>? {
+  claim io.read_stdin_line.calls.size == 1
+  claim if result is some(line) {
+    last io.read_stdin_line returned some(typed) and typed == line
+  }
+
   line = io.read_stdin_line(system.no_limit) catch e {
     if e.reason is not :canceled { Log.line("wake: {e}") }
     return none
