@@ -2,8 +2,8 @@
 
 ## Open questions
 - **Should a line that was typed before a pause count in it?** It does, since input from a file or a
-  pipe is all there from the start. So a spare `go` ends the next pause at once, and a `put` that was
-  typed while the arms were moving is believed, although the arm may have moved since.
+  pipe is all there from the start. So a spare `go` ends the next pause at once, and a `put` that
+  was typed while the arms were moving is believed, although the arm may have moved since.
 
 ## Rules that must always hold
 1. My arms never hit each other: a move starts only if its whole sweep is clear of every position
@@ -45,6 +45,8 @@
   collides, a simulated position outside the rough range, or two faults for one arm.
 - It's also refused if a comment goes on after a line break other than LF or CR LF, such as a lone
   CR, since what follows would look like a line of its own and be ignored.
+- After a `go`, a posed arm that steps aside so that another can find its switch is posed again like
+  any other. So for the reasons above, it may not get back.
 - A posed arm stays posed when a neighbor is put where they might be touching. Only the neighbor is
   reported as touching, and gets a `Help` line.
 - In a pause, a line that isn't UTF-8 isn't understood. Input that can't be read counts as its end,
