@@ -4,6 +4,9 @@
 - **Should a line that was typed before a pause count in it?** It does, since input from a file or a
   pipe is all there from the start. So a spare `go` ends the next pause at once, and a `put` that
   was typed while the arms were moving is believed, although the arm may have moved since.
+- **May an arm be put in the way of one that stopped answering?** That motor may still be finishing
+  its move, and nothing can stop it from hitting the arm. The `put` is accepted, and answered with
+  "might be touching". The arm is already there, so refusing would only leave its range wrong.
 
 ## Rules that must always hold
 1. My arms never hit each other: a move starts only if its whole sweep is clear of every position

@@ -65,11 +65,17 @@ fn RealArm.step(edit self) -> Reply? {
   if @position == 0 { :hit_switch } else if @steps_left == 0 { :finished } else { none }
 }
 
-fn is_touching(sculpture: Sculpture, arms: [RealArm], arm: ArmId) -> Bool {
-  sculpture.collisions.any(collision => {
+// It leaves out a neighbor that a hand put in this arm's way after it fell silent, since nothing
+// can stop that motor (NOTES.md).
+fn is_touching(known: Tracker, arms: [RealArm], arm: ArmId) -> Bool {
+  known.sculpture.collisions.any(collision => {
     zones = [collision.first, collision.second]
+    was_put_in_its_way = known.tracks[arm].state is :faulty(:silent)
+      and zones.all(zone => zone.span.overlaps(known.tracks[zone.arm].range))
+
     zones.any(zone => zone.arm == arm)
       and zones.all(zone => zone.span.low <= arms[zone.arm].position <= zone.span.high)
+      and not was_put_in_its_way
   })
 }
 
@@ -116,7 +122,7 @@ fn carry_on(edit rng: Rng, known: Tracker, edit arms: [RealArm], fault_chance: F
 
     expect arm.position <= sculpture.arms[id].travel
     expect conductor.tracker.tracks[id].range.has(arm.position)
-    expect not is_touching(sculpture, arms, id)
+    expect not is_touching(known, arms, id)
   }
 
   panic("the run never ended")

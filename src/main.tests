@@ -351,6 +351,14 @@ test "an arm that stopped answering has to be fixed before it's put" with scenar
   })
 }
 
+test "an arm that's put in a silent arm's way gets a warning, and isn't moved" with scenarios {
+  with_tool(() => {
+    result = run_with_hands(quartet + "simulate kite silent after 10", "put owl 10..20\ngo\n")
+    expect result.stdout.contains("\nowl is at 10..20, and might be touching kite\n")
+    expect result.stdout.ends_with("  owl   at 10..20    might be touching kite\n")
+  })
+}
+
 test "the first go after a mistyped line is refused" with scenarios {
   with_tool(() => {
     expect run_with_hands(stalling_kite, "put kyte 0..10\nfix kite\ngo\n") == CommandResult {
