@@ -1,12 +1,10 @@
 # Notes
 
 ## Open questions
-- **Should a line that was typed before a pause count in it?** It does, since input from a file or a
-  pipe is all there from the start. So a spare `go` ends the next pause at once, and a `put` that
-  was typed while the arms were moving is believed, although the arm may have moved since.
-- **May an arm be put in the way of one that stopped answering?** That motor may still be finishing
-  its move, and nothing can stop it from hitting the arm. The `put` is accepted, and answered with
-  "might be touching". The arm is already there, so refusing would only leave its range wrong.
+- **What should happen if an overshoot goes past the end of the arm's travel?** The ticket sets no
+  upper limit, but rule 4 forbids the move, and rule 9 forbids a shorter one. The arm could never be
+  posed, so the line is refused with exit code 2, as a pose past the end is. The other choice is to
+  wake the rest, and report that arm as needing a hand every time.
 
 ## Rules that must always hold
 1. My arms never hit each other: a move starts only if its whole sweep is clear of every position
@@ -22,6 +20,9 @@
 7. The run always ends, or with `--hands` pauses for me, and each report names every arm once.
 8. Nothing starts moving while my hands may be in the sculpture. A pause begins only when every move
    has ended or its motor has fallen silent, and no move starts until my `go` is accepted.
+9. An arm with an overshoot is reported in the opening pose only if, after finding its switch, it
+   came down to the pose from at least that far above without turning back, and hasn't moved since.
+10. A sculpture with no `overshoot` lines wakes as it did before there were any.
 
 ## Other rules
 - If two arms' ranges reach into the same collision, they might be touching. Neither is moved, even
@@ -45,7 +46,8 @@
   leaves room for only one of two arms' poses, the planner picks one, and it may not be the choice
   that poses the most arms.
 - A description is refused if it has no arms, a line that isn't understood, an opening pose that
-  collides, a simulated position outside the rough range, or two faults for one arm.
+  collides, a simulated position outside the rough range, or two faults or two overshoots for one
+  arm.
 - It's also refused if a comment goes on after a line break other than LF or CR LF, such as a lone
   CR, since what follows would look like a line of its own and be ignored.
 - After a `go`, a posed arm that steps aside so that another can find its switch is posed again like
@@ -54,3 +56,13 @@
   reported as touching, and gets a `Help` line.
 - In a pause, a line that isn't UTF-8 isn't understood. Input that can't be read counts as its end,
   after a message. If a pause's output can't be written, the run ends there with exit code 3.
+- A line that was typed before a pause counts in it. So a spare `go` ends the next pause at once,
+  and a `put` that was typed while the arms were moving is believed.
+- An arm may be put in the way of one that stopped answering, although that motor may still be
+  finishing its move and hit it. The `put` is answered with "might be touching".
+- An overshoot is part of the way to the pose, so neighbors are nudged out of it. If it can't be
+  cleared, the arm stays where it is, and its reason names the arms in the way "to its pose".
+- An arm may wait on its way down from an overshoot, as for a neighbor or a new plan, and needn't
+  start again unless it goes up or below its pose.
+- The commentary says "overshot to 220" when an arm goes up to exactly the top of its overshoot,
+  even if that also makes room.
