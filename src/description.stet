@@ -107,6 +107,8 @@ fn Reader.add_line(edit self, words: [Str]) {
     ["collide", first, first_span, "with", second, second_span] =>
       @add_collision(@zone(first, first_span), @zone(second, second_span))
     ["collide", ..] => refuse("expected: collide NAME LOW..HIGH with NAME LOW..HIGH")
+    ["overshoot", name, steps] => @set_overshoot(name, steps)
+    ["overshoot", ..] => refuse("expected: overshoot NAME STEPS")
     ["simulate", name, "at", position] => @set_position(name, parse_position(position))
     ["simulate", name, "stalling", "after", steps] =>
       @set_trouble(name, :stalls_after(parse_position(steps)))
@@ -114,7 +116,7 @@ fn Reader.add_line(edit self, words: [Str]) {
       @set_trouble(name, :silent_after(parse_position(steps)))
     ["simulate", name, "without", "switch"] => @set_trouble(name, :dead_switch)
     ["simulate", ..] => refuse(expected_simulate)
-    else => refuse("a line has to start with arm, collide or simulate")
+    else => refuse("a line has to start with arm, collide, overshoot or simulate")
   }
 }
 
@@ -138,6 +140,24 @@ fn Reader.add_collision(edit self, first: Zone, second: Zone) {
   }
 
   @collisions.push(Collision { first, second })
+}
+
+fn Reader.set_overshoot(edit self, name: Str, text: Str) {
+  id = @id_of(name)
+  arm = @arms[id]
+  if arm.overshoot > 0 { refuse("{name} already has an overshoot") }
+
+  steps = text.parse_digits(10) else refuse(expected_overshoot(text))
+  if steps == 0 { refuse(expected_overshoot(text)) }
+  if steps > arm.travel - arm.pose {
+    refuse("{steps} above its pose goes past the end of {name}'s travel, at {arm.travel}")
+  }
+
+  @arms[id].overshoot = Position(steps)
+}
+
+fn expected_overshoot(found: Str) -> Text {
+  "expected a whole number of steps, 1 or more, but found \"{found}\""
 }
 
 fn Reader.set_position(edit self, name: Str, position: Position) {
@@ -213,6 +233,7 @@ spec fn is_known(words: [List<u8>]) -> Bool {
   words.size == 0
     or begins_with(words, "arm")
     or begins_with(words, "collide")
+    or begins_with(words, "overshoot")
     or begins_with(words, "simulate")
 }
 

@@ -35,7 +35,7 @@ test "arms and collisions are read" {
 
 test "a line that isn't understood is refused" {
   expect mistake_in("colide wren 1 with heron 1")
-    == "a line has to start with arm, collide or simulate"
+    == "a line has to start with arm, collide, overshoot or simulate"
   expect mistake_in("arm kite travel 9")
     == "expected: arm NAME travel STEPS near LOW..HIGH pose STEPS"
   expect mistake_in("collide wren 1 with heron 1 2")
@@ -57,6 +57,28 @@ test "an arm can have one simulated position and one fault" {
   ) fails InvalidLine { number: 7, .. }
   expect mistake_in("simulate heron at 351") == "351 is outside heron's rough range, 200..350"
   expect mistake_in("simulate heron stalling") == expected_simulate
+}
+
+test "an arm can have one overshoot, which has to fit in its travel" {
+  text = two_arms + "overshoot heron 300  # Worn gears.\n"
+  expect parse(text).sculpture.arms.map(arm => arm.overshoot) == [300, 0]
+  expect parse(text + "overshoot heron {each(1, 300)}") fails InvalidLine {
+    number: 6,
+    message: "heron already has an overshoot",
+  }
+
+  expect mistake_in("overshoot heron 301")
+    == "301 above its pose goes past the end of heron's travel, at 900"
+}
+
+test "an overshoot is one or more whole steps, for an arm that's been described" {
+  bad = each("0", "00", "-1", "+1", "1.5", "1..2", "ten")
+  expect mistake_in("overshoot wren {bad}")
+    == "expected a whole number of steps, 1 or more, but found \"{bad}\""
+  expect mistake_in("overshoot wren {each("4294967296", "99999999999999999999")}") != "nothing"
+  expect mistake_in(each("overshoot wren", "overshoot wren 1 2"))
+    == "expected: overshoot NAME STEPS"
+  expect mistake_in("overshoot kite 1") == "no earlier line has an arm named kite"
 }
 
 test "positions are whole steps" {

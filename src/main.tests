@@ -531,3 +531,17 @@ test "whatever is typed, no arms collide, and each bad line gets its own message
     expect if is_posed { responses <= typed.size } else { responses == typed.size + 1 }
   })
 }
+
+test "a bad overshoot line is refused, with its number" with scenarios {
+  heron = "arm heron travel 900 near 300..400 pose 200\n"
+  with_tool(() => {
+    expect run_command("- -q", input: "{heron}# worn gears\novershoot heron 0\n")
+      == refusal("line 3: expected a whole number of steps, 1 or more, but found \"0\"")
+    expect run_command("- -q", input: "{heron}overshoot heron 20\n\novershoot heron 20\n")
+      == refusal("line 4: heron already has an overshoot")
+    expect run_command("- -q", input: "overshoot heron 20\n{heron}")
+      == refusal("line 1: no earlier line has an arm named heron")
+    expect run_command("- -q", input: "{heron}overshoot heron 701\n")
+      == refusal("line 2: 701 above its pose goes past the end of heron's travel, at 900")
+  })
+}

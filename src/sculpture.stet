@@ -6,10 +6,14 @@ pub type ArmId = Size
 
 pub data Arm {
   name: Text,
-  travel: Position,   // The far end. The switch is at 0.
-  rough_range: Span,  // Where the arm might be after the power cut.
-  pose: Position,     // Its part of the opening pose.
-} where rough_range.high <= travel and pose <= travel
+  travel: Position,         // The far end. The switch is at 0.
+  rough_range: Span,        // Where the arm might be after the power cut.
+  pose: Position,           // Its part of the opening pose.
+  overshoot: Position = 0,  // How far above its pose it has to come down from.
+} where rough_range.high <= travel and pose + overshoot <= travel
+
+// The top of the arm's overshoot, which is its pose if it has none.
+pub fn Arm.top(self) -> Position { @pose + @overshoot }
 
 // A stretch of one arm's travel.
 pub data Zone { arm: ArmId, span: Span }
