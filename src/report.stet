@@ -2,7 +2,6 @@
 import unicode
 import ./draft { Draft }
 import ./sculpture { Arm, ArmId }
-import ./span { Span }
 import ./tracker { Track, Tracker }
 
 pub table Outcome | heading: Str {
@@ -18,11 +17,8 @@ pub fn outcome_of(track: Track, arm: Arm) -> Outcome {
   claim (result == :posed) == is_posed(track, arm)
   claim (result == :stalled) == (track.state == :faulty(:stalled))
 
-  match track.state {
-    :resting if track.is_homed and track.range == Span.at(arm.pose) => :posed
-    :faulty(:stalled) => :stalled
-    else => :needs_a_hand
-  }
+  if track.is_posed(arm) { return :posed }
+  if track.state is :faulty(:stalled) { :stalled } else { :needs_a_hand }
 }
 
 pub fn is_all_posed(tracker: Tracker) -> Bool {

@@ -4,7 +4,7 @@
 // the sculptor's word can shrink that again. So an arm that never replies needs no special handling
 // to stay in the way.
 import ./sculpture { Arm, ArmId, Collision, Sculpture, Zone }
-import ./span { Span, max_position }
+import ./span { Position, Span, max_position }
 
 // How far a motor is asked to turn. A negative number is toward the switch.
 pub type Steps = Int where it != 0 and -max_position <= it <= max_position
@@ -25,7 +25,16 @@ pub type Fault =
 pub type State = resting | moving(from: Span, steps: Steps) | faulty(Fault)
 
 // What's known about one arm. It's homed once it has found its switch.
-pub data Track { range: Span, is_homed: Bool = false, state: State = :resting }
+pub data Track {
+  range: Span,
+  is_homed: Bool = false,
+  state: State = :resting,
+  peak: Position = 0,  // Where its last upward move ended, if it has made one since it was homed.
+}
+
+pub fn Track.is_posed(self, arm: Arm) -> Bool {
+  @state is :resting and @is_homed and @range == Span.at(arm.pose) and @peak >= arm.top()
+}
 
 pub type Tracker { pub readonly sculpture: Sculpture, pub readonly tracks: List<Track> }
   claim @tracks.size == @sculpture.arms.size
@@ -172,8 +181,13 @@ pub fn Tracker.finish(edit self, arm: ArmId, reply: Reply) {
     :finished if from.high + steps >= 0 => Track {
       range: Span { low: max(0, from.low + steps), high: from.high + steps },
       is_homed: track.is_homed,
+      peak: if track.is_homed and steps > 0 { from.low + steps } else { track.peak },
     }
-    :hit_switch if from.low + steps <= 0 => Track { range: Span.at(0), is_homed: true }
+    :hit_switch if from.low + steps <= 0 => Track {
+      range: Span.at(0),
+      is_homed: true,
+      peak: track.peak,
+    }
     :finished | :hit_switch => Track {
       range: Span { low: 0, high: @sculpture.arms[arm].travel },
       state: :faulty(:lost),

@@ -137,3 +137,50 @@ test "an arm that's fixed keeps its range, may move, and has to find its switch 
   expect tracker.range(wren) == range and not tracker.tracks[wren].is_homed
   expect not tracker.start(heron, -100) and tracker.start(wren, -1)
 }
+
+// Makes the moves with a motor that tells the truth, from position 0.
+fn is_posed_after(pose: Int, moves: [Int]) -> Bool {
+  text = "arm a travel 99 near 0 pose {pose}\novershoot a 20"
+  var tracker = Tracker.new(description.parse(text).sculpture), position = 0
+  for steps in moves {
+    expect tracker.start(0, steps)
+    expect not tracker.tracks[0].is_posed(tracker.sculpture.arms[0])
+    position = max(position + steps, 0)
+    tracker.finish(0, if position == 0 { :hit_switch } else { :finished })
+  }
+
+  tracker.tracks[0].is_posed(tracker.sculpture.arms[0])
+}
+
+test is_posed_after {
+  50, [-1, 50]               => false
+  50, [-1, 69, -19]          => false
+  50, [-1, 70, -20]          => true
+  50, [-1, 99, -9, -30, -10] => true
+  50, [70, -20]              => false
+  50, [-1, 70, -10, 1, -11]  => false
+  50, [-1, 70, -21, 1]       => false
+  50, [-1, 70, -20, 1, -1]   => false
+  50, [-1, 70, -20, -1, 1]   => false
+  50, [-1, 70, -20, 20, -20] => true
+  0, [-1]                    => false
+  0, [30, -30]               => false
+  0, [-1, 19, -19]           => false
+  0, [-1, 20, -20]           => true
+}
+
+test "an overshoot from before a put or a fix doesn't count" {
+  text = "arm a travel 99 near 0 pose 0\novershoot a 20"
+  var tracker = Tracker.new(description.parse(text).sculpture)
+  is_fixed = each(false, true)
+  last_reply: Reply = if is_fixed { :stalled } else { :finished }
+  for (steps, reply) in [(-1, Reply.hit_switch), (40, :finished), (-10, last_reply)] {
+    expect tracker.start(0, steps)
+    tracker.finish(0, reply)
+  }
+
+  expect if is_fixed { tracker.fix(0) } else { tracker.put(0, Span.at(30)) }
+  expect tracker.start(0, -41)
+  tracker.finish(0, :hit_switch)
+  expect tracker.tracks[0].is_homed and not tracker.tracks[0].is_posed(tracker.sculpture.arms[0])
+}
