@@ -5,7 +5,7 @@
 // stops answering blocks as little as possible.
 import ./draft { Leg, Place }
 import ./sculpture { ArmId, Hazard }
-import ./span { Span, max_position }
+import ./span { Position, Span, max_position }
 import ./tracker { Fault, Reply, Steps, Tracker, keeps_faults, learns_nothing, only_changed }
 
 // The most steps in one move.
@@ -15,7 +15,7 @@ pub type Stride = Int where 1 <= it <= max_position
 pub type Cue = go(Steps) | wait | done
 
 // The end of a leg, or of an arm's part in the run.
-pub type Event = found_switch | made_room(Span) | reached_pose | failed(Fault)
+pub type Event = found_switch | made_room(Span) | overshot(Position) | reached_pose | failed(Fault)
 
 // A leg, and its position in the plan.
 data Booking { turn: Size, leg: Leg }
@@ -109,15 +109,19 @@ pub fn Conductor.finish(edit self, arm: ArmId, reply: Reply) -> Event? {
 
 // Returns none if the arm has further to go on its leg.
 fn Conductor.event_after_move(self, arm: ArmId) -> Event? {
-  if @tracker.tracks[arm].state is :faulty(fault) { return :failed(fault) }
+  track = @tracker.tracks[arm]
+  if track.state is :faulty(fault) { return :failed(fault) }
 
-  place = @place(arm)
   leg = @bookings[arm][0].leg
-  if not place.is_at(leg.target) { return none }
+  if not @place(arm).is_at(leg.target) { return none }
   if leg.finds_switch() { return :found_switch }
 
-  is_posed = place.is_homed and leg.target == @tracker.sculpture.arms[arm].pose
-  if is_posed { :reached_pose } else { :made_room(place.range) }
+  described = @tracker.sculpture.arms[arm]
+  if track.is_posed(described) { return :reached_pose }
+
+  went_up_to_top =
+    track.is_homed and leg.from.range.low < leg.target and leg.target == described.top()
+  if went_up_to_top { :overshot(leg.target) } else { :made_room(track.range) }
 }
 
 pub fn Conductor.snapshot(self) -> Tracker {
@@ -127,7 +131,9 @@ pub fn Conductor.snapshot(self) -> Tracker {
   @tracker
 }
 
-fn Conductor.place(self, arm: ArmId) -> Place { Place.of(@tracker.tracks[arm]) }
+fn Conductor.place(self, arm: ArmId) -> Place {
+  Place.of(@tracker.tracks[arm], @tracker.sculpture.arms[arm])
+}
 
 fn next_steps(place: Place, leg: Leg, stride: Stride) -> Steps {
   // The one extra step lets an arm that's already resting on its switch press it.
@@ -149,10 +155,10 @@ fn Conductor.must_give_way(self, booking: Booking, steps: Steps) -> Bool {
 
 // Everywhere that the arm might be from now until it has finished its legs before this turn.
 fn Conductor.sweep_before(self, arm: ArmId, turn: Size) -> Span {
-  var sweep = @place(arm).range
+  var sweep = @tracker.tracks[arm].range
   for booking in @bookings[arm] {
     if booking.turn > turn { break }
-    sweep = sweep.joined_with(booking.leg.end().range)
+    sweep = sweep.joined_with(booking.leg.end.range)
   }
 
   sweep

@@ -1,5 +1,6 @@
 import random { Rng }
 import ./description
+import ./draft { Draft }
 import ./planner
 import ./samples
 import ./sculpture { Sculpture }
@@ -138,10 +139,10 @@ test "with no faults, the arms end where the plan leaves them" (seed: u64) {
   var rng = random.new(seed)
   sculpture = samples.random_sculpture(edit rng, arm_count: 1 + rng.below(7), travel: 30)
   var places = sculpture.arms.map(arm => Place { range: arm.rough_range, is_homed: false })
-  for leg in planner.plan(Tracker.new(sculpture)) { places[leg.arm] = leg.end() }
+  for leg in planner.plan(Tracker.new(sculpture)) { places[leg.arm] = leg.end }
 
   tracker = rehearse(edit rng, sculpture, fault_chance: 0.0)
-  expect tracker.tracks.map(track => Place.of(track)) == places
+  expect Draft.new(tracker).places == places
 }
 
 test "nor do they touch or get stuck where they have to take turns" (seed: u64) {

@@ -1,41 +1,50 @@
 // A plan while it's being made: the legs so far, and where they would leave each arm.
-import ./sculpture { ArmId, Hazard, Sculpture }
+import ./sculpture { Arm, ArmId, Hazard, Sculpture }
 import ./span { Position, Span }
 import ./tracker { Track, Tracker }
 
-// Where an arm would be at some point in a plan.
-pub data Place { range: Span, is_homed: Bool }
+// Where an arm would be at some point in a plan. It's lined up if it would be posed by going
+// straight down to its pose, or by staying there.
+pub data Place { range: Span, is_homed: Bool, is_lined_up: Bool = false }
 
-pub fn Place.of(track: Track) -> Place { Place { range: track.range, is_homed: track.is_homed } }
+pub fn Place.of(track: Track, arm: Arm) -> Place {
+  is_lined_up = track.is_homed and track.range.low >= arm.pose and track.peak >= arm.top()
+  Place { range: track.range, is_homed: track.is_homed, is_lined_up }
+}
 
 // A target is where the low end of the arm's range should go, except that 0 means "find the
 // switch". An arm that might reach 0 has that whole sweep clear, so it may as well be homed.
-pub fn Place.sent_to(self, target: Position) -> Place {
-  if target == 0 { return Place { range: Span.at(0), is_homed: true } }
-  Place { ..self, range: Span { low: target, high: target + @range.high - @range.low } }
+pub fn Place.range_at(self, target: Position) -> Span {
+  if target == 0 {
+    Span.at(0)
+  } else {
+    Span { low: target, high: target + @range.high - @range.low }
+  }
 }
 
-// The low end is compared first, since a wide range may not fit at the target.
+pub fn Place.sent_to(self, target: Position, arm: Arm) -> Place {
+  is_homed = @is_homed or target == 0
+  stays_lined_up = @is_lined_up and arm.pose <= target <= @range.low
+  is_lined_up = stays_lined_up or (is_homed and target >= arm.top())
+  Place { range: @range_at(target), is_homed, is_lined_up }
+}
+
 pub fn Place.is_at(self, target: Position) -> Bool {
-  @range.low == target and self == @sent_to(target)
+  if target == 0 { @is_homed and @range.high == 0 } else { @range.low == target }
 }
 
-pub fn Place.sweep_to(self, target: Position) -> Span { @range.joined_with(@sent_to(target).range) }
+pub fn Place.sweep_to(self, target: Position) -> Span { @range.joined_with(@range_at(target)) }
 
 // One arm's journey in one direction.
-pub data Leg { arm: ArmId, from: Place, target: Position }
-
-pub fn Leg.end(self) -> Place { @from.sent_to(@target) }
+pub data Leg { arm: ArmId, from: Place, target: Position, end: Place }
 
 pub fn Leg.finds_switch(self) -> Bool { @target == 0 and not @from.is_homed }
 
-// The job of bringing one arm to its target. Any other arm that has a target is there already, and
-// has to go back if it steps aside.
-pub data Errand { arm: ArmId, targets: List<Position?> }
+pub type Goal = switch | pose
 
-pub fn Errand.target_of(self, arm: ArmId) -> Position {
-  @targets[arm] else panic("the errand has no target for this arm")
-}
+// The job of bringing one arm to the goal. Any other arm that has to end there is there already,
+// and has to go back if it steps aside.
+pub data Errand { arm: ArmId, goal: Goal, must_arrive: List<Bool> }
 
 pub type Draft {
   pub readonly sculpture: Sculpture,
@@ -49,11 +58,12 @@ pub type Draft {
 pub fn Draft.new(tracker: Tracker) -> Draft {
   require tracker.is_still()
 
+  arms = tracker.sculpture.arms
   Draft {
     sculpture: tracker.sculpture,
     hazards: tracker.sculpture.hazards(),
     is_movable: tracker.tracks.map(track => track.state is :resting),
-    places: tracker.tracks.map(track => Place.of(track)),
+    places: List.filled_by(tracker.tracks.size, arm => Place.of(tracker.tracks[arm], arms[arm])),
   }
 }
 
@@ -79,8 +89,9 @@ pub fn Draft.try_send(edit self, arm: ArmId, target: Position) -> Bool {
   if from.is_at(target) { return true }
   if not (@is_movable[arm] and @blockers(arm, from.sweep_to(target)).is_empty()) { return false }
 
-  @legs.push(Leg { arm, from, target })
-  @places[arm] = from.sent_to(target)
+  end = from.sent_to(target, @sculpture.arms[arm])
+  @legs.push(Leg { arm, from, target, end })
+  @places[arm] = end
   true
 }
 
@@ -90,17 +101,19 @@ pub fn Draft.undo_from(edit self, start: Size) {
   @legs.truncate(start)
 }
 
-// The targets that are worth sending an arm to, in order: its switch, its pose, and just outside
-// each end of each of its zones. Anywhere else, it's in the way at least as much as at one of
-// these.
+// The targets that are worth sending an arm to, in order: its switch, its pose, the top of its
+// overshoot, and just outside each end of each of its zones. Anywhere else, it's in the way at
+// least as much as at one of these.
 pub fn Draft.stops(self, arm: ArmId) -> List<Position> {
   place = @places[arm]
   width = place.range.high - place.range.low
   highest = @sculpture.arms[arm].travel - width
 
   var stops: List<Position> = [0]
-  pose = @sculpture.arms[arm].pose
-  if place.is_homed and pose <= highest { stops.push(pose) }
+  for stop in [@sculpture.arms[arm].pose, @sculpture.arms[arm].top()] {
+    if place.is_homed and stop <= highest { stops.push(stop) }
+  }
+
   for hazard in @hazards[arm] {
     for stop in [hazard.own.low - 1 - width, hazard.own.high + 1] {
       if 0 < stop <= highest { stops.push(stop) }
@@ -112,6 +125,28 @@ pub fn Draft.stops(self, arm: ArmId) -> List<Position> {
   stops
 }
 
+pub fn Draft.last_target(self, arm: ArmId, goal: Goal) -> Position {
+  match goal {
+    :switch => 0
+    :pose => @sculpture.arms[arm].pose
+  }
+}
+
+// Where the arm has to go first. From there, it's straight down to its last target.
+pub fn Draft.next_target(self, arm: ArmId, goal: Goal) -> Position {
+  must_line_up = goal is :pose and not @places[arm].is_lined_up
+  if must_line_up { @sculpture.arms[arm].top() } else { @last_target(arm, goal) }
+}
+
+// Everywhere that the arm has to pass on its way to the goal.
+pub fn Draft.way_to(self, arm: ArmId, goal: Goal) -> Span {
+  @places[arm].sweep_to(@next_target(arm, goal)).joined_with(Span.at(@last_target(arm, goal)))
+}
+
+pub fn Draft.has_arrived(self, arm: ArmId, goal: Goal) -> Bool {
+  @places[arm].is_at(@last_target(arm, goal)) and (goal is :switch or @places[arm].is_lined_up)
+}
+
 pub fn Draft.is_off_target(self, errand: Errand, arm: ArmId) -> Bool {
-  errand.targets[arm] is some(target) and not @places[arm].is_at(target)
+  errand.must_arrive[arm] and not @has_arrived(arm, errand.goal)
 }

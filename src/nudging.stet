@@ -20,7 +20,7 @@ pub fn carry_out(edit draft: Draft, errand: Errand, pace: Pace) -> Bool {
   start = draft.legs.size
   var tried: Tried = Set()
   while next_to_send(draft, errand, start) is some(arm) {
-    target = errand.target_of(arm)
+    target = draft.next_target(arm, errand.goal)
     was_sent = match pace {
       :in_one_go => send(edit draft, arm, target, edit tried)
       :stop_by_stop => tried.add((arm, target)) and send_by_stops(edit draft, arm, target)
@@ -85,7 +85,7 @@ fn ways_aside(draft: Draft, blocker: ArmId, arm: ArmId, sweep: Span) -> List<Pos
   })
 
   clear = draft.stops(blocker).filter(stop => {
-    not crossed.any(hazard => hazard.own.overlaps(place.sent_to(stop).range))
+    not crossed.any(hazard => hazard.own.overlaps(place.range_at(stop)))
   })
 
   here = place.range.low

@@ -4,14 +4,13 @@
 // tracker still decides on every move.
 //
 // Any safe leg can be undone by another, so bringing one arm to its goal never strands the rest.
-import ./draft { Draft, Errand, Leg }
+// The exception is an arm that has made its overshoot, and whose way back up has since been
+// blocked.
+import ./draft { Draft, Errand, Goal, Leg }
 import ./nudging
 import ./sculpture { ArmId }
 import ./search
-import ./span { Position }
 import ./tracker { Tracker }
-
-type Goal = switch | pose
 
 // Each is tried only when those above it get nowhere. To wait its turn, an arm stays away from its
 // goal while a neighbor still has to get by, which saves nudging it out again. A short search comes
@@ -46,24 +45,27 @@ fn pursue(edit draft: Draft, goal: Goal, tactics: [Tactic]) -> Bool {
 }
 
 // Errands are planned one by one, so an arm may be sent somewhere and then straight on, or back.
-// If no neighbor moves between two of its legs, one leg can do for both.
+// If no neighbor moves between some of its legs, one leg can do for them all, so long as that
+// leaves out no switch or overshoot that it needs.
 fn without_detours(draft: Draft) -> List<Leg> {
   var kept = List<Leg?>()
   var turns = List.filled(draft.places.size, List<Size>())  // Where each arm's legs are in `kept`.
   for planned in draft.legs {
-    var leg = planned
-    if turns[leg.arm].last() is some(turn) and kept[turn] is some(earlier) {
+    var leg = planned, keep = turns[leg.arm].size
+    for index, turn in reverse turns[leg.arm] {
+      earlier = kept[turn] else panic("an arm's turn has no leg")
       neighbor_moved = draft.hazards[leg.arm].any(hazard => {
         turns[hazard.neighbor.arm].last() is some(latest) and latest > turn
       })
 
-      if not neighbor_moved and not earlier.finds_switch() {
+      if neighbor_moved or earlier.finds_switch() { break }
+      if earlier.from.sent_to(leg.target, draft.sculpture.arms[leg.arm]) == leg.end {
         leg.from = earlier.from
-        kept[turn] = none
-        _ = turns[leg.arm].pop()
+        keep = index
       }
     }
 
+    for turn in turns[leg.arm].split_off(keep) { kept[turn] = none }
     if leg.from.is_at(leg.target) { continue }
     turns[leg.arm].push(kept.size)
     kept.push(leg)
@@ -93,7 +95,7 @@ fn add_wave(edit draft: Draft, goal: Goal, tactic: Tactic) -> Bool {
 
 fn attempt(edit draft: Draft, arm: ArmId, goal: Goal, tactic: Tactic) -> Bool {
   match tactic {
-    :go_straight => draft.try_send(arm, target_of(draft, arm, goal))
+    :go_straight => go_straight(edit draft, arm, goal)
     :nudge | :nudge_out_of_turn =>
       nudging.carry_out(edit draft, errand_for(draft, arm, goal), :in_one_go)
     :nudge_stop_by_stop =>
@@ -103,40 +105,35 @@ fn attempt(edit draft: Draft, arm: ArmId, goal: Goal, tactic: Tactic) -> Bool {
   }
 }
 
+fn go_straight(edit draft: Draft, arm: ArmId, goal: Goal) -> Bool {
+  draft.blockers(arm, draft.way_to(arm, goal)).is_empty()
+    and draft.try_send(arm, draft.next_target(arm, goal))
+    and draft.try_send(arm, draft.last_target(arm, goal))
+}
+
 // A homed arm stays homed wherever it goes, but a posed one has to return. So every errand leaves
 // fewer arms pending, and planning ends.
 fn errand_for(draft: Draft, arm: ArmId, goal: Goal) -> Errand {
-  var targets = List<Position?>()
-  for other, place in draft.places {
-    target = target_of(draft, other, goal)
-    has_target = other == arm or (goal is :pose and place.is_at(target) and place.is_homed)
-    targets.push(if has_target { target } else { none })
-  }
+  must_arrive = List.filled_by(draft.places.size, other => {
+    other == arm or (goal is :pose and draft.has_arrived(other, goal))
+  })
 
-  Errand { arm, targets }
+  Errand { arm, goal, must_arrive }
 }
 
 fn would_block_neighbor(draft: Draft, arm: ArmId, goal: Goal) -> Bool {
   draft.hazards[arm].any(hazard => {
     neighbor = hazard.neighbor.arm
-    hazard.own.has(target_of(draft, arm, goal))
+    hazard.own.has(draft.last_target(arm, goal))
       and is_pending(draft, neighbor, goal)
-      and draft.places[neighbor].sweep_to(target_of(draft, neighbor, goal))
-        .overlaps(hazard.neighbor.span)
+      and draft.way_to(neighbor, goal).overlaps(hazard.neighbor.span)
   })
-}
-
-fn target_of(draft: Draft, arm: ArmId, goal: Goal) -> Position {
-  match goal {
-    :switch => 0
-    :pose => draft.sculpture.arms[arm].pose
-  }
 }
 
 fn is_pending(draft: Draft, arm: ArmId, goal: Goal) -> Bool {
   place = draft.places[arm]
   draft.is_movable[arm] and match goal {
     :switch => not place.is_homed
-    :pose => place.is_homed and not place.is_at(target_of(draft, arm, goal))
+    :pose => place.is_homed and not draft.has_arrived(arm, goal)
   }
 }

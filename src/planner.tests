@@ -293,7 +293,7 @@ fn after_plan(tracker: Tracker, legs: [Leg]) -> List<Belief> {
   var planned = beliefs_of(tracker)
   for leg in legs {
     before = planned[leg.arm]
-    end = leg.end()
+    end = leg.end
     expect is_safe(
       sculpture,
       planned,
@@ -466,4 +466,43 @@ test "after a helping hand, no safe sequence of steps could home or pose one mor
   }
 
   expect_nothing_missed(tracker)
+}
+
+test "an arm with an overshoot goes past its pose once it's homed, wherever it started" {
+  expect plan_for("arm a travel 99 near 90 pose 50\novershoot a 49") == "a>0 a>99 a>50"
+  expect plan_for("arm a travel 99 near 90 pose 0\novershoot a 1") == "a>0 a>1 a>0"
+}
+
+test "a neighbor whose pose is in the way of an overshoot waits for it" {
+  expect plan_for("""
+    arm a travel 99 near 0 pose 50
+    arm b travel 99 near 0 pose 50
+    collide a 40..60 with b 70..99
+    overshoot b 20
+    """)
+    == "a>0 b>0 b>70 b>50 a>50"
+}
+
+test "an arm that made room overshoots on its way back, unless it's already high enough" {
+  (zone_end, aside, back) = each((18, 19, "b>20 b>0"), (19, 20, "b>0"), (20, 21, "b>0"))
+  expect plan_for("""
+    arm a travel 99 near 0 pose 50
+    arm b travel 99 near 0 pose 0
+    collide a 20..30 with b 0..{zone_end}
+    overshoot b 20
+    """)
+    == "a>0 b>0 b>{aside} a>50 {back}"
+}
+
+// Neither can be posed while the other is at its top.
+test "two arms come down by turns" {
+  expect plan_for("""
+    arm a travel 99 near 0 pose 0
+    arm b travel 99 near 0 pose 0
+    collide a 20..99 with b 0..5
+    collide b 20..99 with a 0..5
+    overshoot a 20
+    overshoot b 20
+    """)
+    == "a>0 b>0 b>6 a>20 b>20 b>6 a>0 b>0"
 }

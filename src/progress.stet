@@ -23,6 +23,7 @@ fn describe(event: Event) -> Text {
   match event {
     :found_switch => "found its switch"
     :made_room(range) => "moved to {range} to make room"
+    :overshot(top) => "overshot to {top}"
     :reached_pose => "reached its pose"
     :failed(:stalled) => "stalled"
     :failed(:silent) => "stopped answering"

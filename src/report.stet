@@ -1,6 +1,6 @@
 // Says how each arm ended up.
 import unicode
-import ./draft { Draft }
+import ./draft { Draft, Goal }
 import ./sculpture { Arm, ArmId }
 import ./tracker { Track, Tracker }
 
@@ -70,18 +70,18 @@ pub fn reason_for(tracker: Tracker, layout: Draft, id: ArmId, was_interrupted: B
   if touching(layout, id) is some(reason) { return reason }
   if was_interrupted { return Reason { text: "was interrupted" } }
 
-  (goal, target) = if track.is_homed { ("pose", arm.pose) } else { ("switch", 0) }
-  blockers = layout.blockers(id, layout.places[id].sweep_to(target))
+  goal: Goal = if track.is_homed { :pose } else { :switch }
+  blockers = layout.blockers(id, layout.way_to(id, goal))
   immovable = blockers.filter(blocker => not layout.is_movable[blocker])
   if not immovable.is_empty() {
     return Reason {
-      text: "can't get past {names(layout, immovable)} to its {goal}",
+      text: "can't get past {names(layout, immovable)} to its {goal.name}",
       named: immovable,
     }
   }
 
   // The planner may have given up, so there could still be a way.
-  Reason { text: "found no way past {names(layout, blockers)} to its {goal}", named: blockers }
+  Reason { text: "found no way past {names(layout, blockers)} to its {goal.name}", named: blockers }
 }
 
 // Returns none if the arm is clear of all its neighbors.

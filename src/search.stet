@@ -35,7 +35,7 @@ pub fn carry_out(edit draft: Draft, errand: Errand, effort: Effort) -> Verdict {
 
 // Whether a faulty arm is in the way. The search could use all of its tries to find that out.
 fn is_walled_off(draft: Draft, errand: Errand) -> Bool {
-  sweep = draft.places[errand.arm].sweep_to(errand.target_of(errand.arm))
+  sweep = draft.way_to(errand.arm, errand.goal)
   draft.blockers(errand.arm, sweep).any(blocker => not draft.is_movable[blocker])
 }
 
@@ -89,9 +89,11 @@ fn explore(
 }
 
 fn steps_left(draft: Draft, errand: Errand, group: [ArmId]) -> Int {
-  group.sum(arm => match errand.targets[arm] {
-    some(target) => (target - draft.places[arm].range.low).abs()
-    none => 0
+  group.sum(arm => {
+    if not errand.must_arrive[arm] { return 0 }
+
+    next = draft.next_target(arm, errand.goal)
+    (next - draft.places[arm].range.low).abs() + next - draft.last_target(arm, errand.goal)
   })
 }
 
