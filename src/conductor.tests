@@ -2,8 +2,9 @@ import random { Rng }
 import ./description
 import ./draft { Draft }
 import ./planner
+import ./report
 import ./samples
-import ./sculpture { Sculpture }
+import ./sculpture { Arm, Sculpture }
 
 // Returns false if no plan was needed.
 fn Conductor.plan(edit self) -> Bool {
@@ -56,13 +57,24 @@ test "an arm that fails where it might be in the crossing keeps the other out" {
 }
 
 // A real arm, for the test below. One that has been given up on may still be turning.
-data RealArm { position: Int, steps_left: Int = 0, is_awaited: Bool = false }
+data RealArm {
+  position: Int,
+  steps_left: Int = 0,
+  is_awaited: Bool = false,
+  path: List<Int> = [],  // Every position since it first pressed its switch, or did after help.
+}
+
+fn RealArm.has_come_down(self, arm: Arm) -> Bool {
+  descent = List.filled_by(arm.overshoot + 1, done => arm.pose + arm.overshoot - done)
+  @path.last_items(descent.size) == descent
+}
 
 // Takes one step, and returns the reply if that ends the move.
 fn RealArm.step(edit self) -> Reply? {
   direction = @steps_left.sign()
   @position = max(@position + direction, 0)
   @steps_left = if @position == 0 { 0 } else { @steps_left - direction }
+  if @position == 0 or not @path.is_empty() { @path.push(@position) }
   if @position == 0 { :hit_switch } else if @steps_left == 0 { :finished } else { none }
 }
 
@@ -118,7 +130,13 @@ fn carry_on(edit rng: Rng, known: Tracker, edit arms: [RealArm], fault_chance: F
     if reply == :stalled { arm.steps_left = 0 }
     if arm.is_awaited and reply is some(answer) {
       arm.is_awaited = false
-      _ = conductor.finish(id, answer)
+      event = conductor.finish(id, answer)
+      has_come_down = arm.has_come_down(sculpture.arms[id])
+      if event == :reached_pose { expect has_come_down }
+      if event is some(:made_room(_) | :overshot(_)) { expect not has_come_down }
+
+      is_posed = report.outcome_of(conductor.tracker.tracks[id], sculpture.arms[id]) == :posed
+      expect is_posed == (has_come_down and answer is :finished | :hit_switch)
     }
 
     expect arm.position <= sculpture.arms[id].travel
@@ -137,7 +155,8 @@ test "real arms never touch or leave their ranges, whatever their order and faul
 
 test "with no faults, the arms end where the plan leaves them" (seed: u64) {
   var rng = random.new(seed)
-  sculpture = samples.random_sculpture(edit rng, arm_count: 1 + rng.below(7), travel: 30)
+  plain = samples.random_sculpture(edit rng, arm_count: 1 + rng.below(7), travel: 30)
+  sculpture = each(plain, samples.with_overshoots(edit rng, plain, share: 0.5))
   var places = sculpture.arms.map(arm => Place { range: arm.rough_range, is_homed: false })
   for leg in planner.plan(Tracker.new(sculpture)) { places[leg.arm] = leg.end }
 
@@ -160,7 +179,7 @@ test "nor where they have to stay close" (seed: u64) {
 // Fixes some arms, and moves some anywhere at all, even into a neighbor. What it says is true.
 fn lend_a_hand(edit rng: Rng, edit tracker: Tracker, edit arms: [RealArm]) {
   for id in 0..arms.size {
-    if rng.chance(0.5) and tracker.fix(id) { arms[id].steps_left = 0 }
+    if rng.chance(0.5) and tracker.fix(id) { arms[id] = RealArm { position: arms[id].position } }
 
     travel = tracker.sculpture.arms[id].travel
     position = rng.below(travel + 1)
@@ -169,7 +188,7 @@ fn lend_a_hand(edit rng: Rng, edit tracker: Tracker, edit arms: [RealArm]) {
       high: min(position + rng.below(4), travel),
     }
 
-    if rng.chance(0.3) and tracker.put(id, range) { arms[id].position = position }
+    if rng.chance(0.3) and tracker.put(id, range) { arms[id] = RealArm { position } }
   }
 }
 
@@ -179,6 +198,24 @@ test "nor after a helping hand, while a silent arm may still be turning" (seed: 
   var tracker = Tracker.new(sculpture), arms = real_arms(edit rng, sculpture)
   for _ in 0..4 {
     tracker = carry_on(edit rng, tracker, edit arms, fault_chance: 0.01)
+    lend_a_hand(edit rng, edit tracker, edit arms)
+  }
+}
+
+test "with overshoots, an arm is posed just when it really came down to its pose" (seed: u64) {
+  set_time_limit(120s)
+  var rng = random.new(seed)
+  plain = each(
+    samples.random_sculpture(edit rng, arm_count: 1 + rng.below(7), travel: 30),
+    samples.solvable_sculpture(edit rng, arm_count: 4, travel: 12, reach: 3),
+  )
+  sculpture = samples.with_overshoots(edit rng, plain, share: 0.5)
+  var tracker = Tracker.new(sculpture), arms = real_arms(edit rng, sculpture)
+  for _ in 0..3 {
+    tracker = carry_on(edit rng, tracker, edit arms, fault_chance: 0.005)
+
+    // An arm that's said to be blocked has a blocker.
+    expect not report.text(tracker, was_interrupted: false).contains("past  to")
     lend_a_hand(edit rng, edit tracker, edit arms)
   }
 }

@@ -752,3 +752,22 @@ test "an arm that's interrupted at its pose on the way up isn't posed" with scen
     expect process.stdout().ends_with("hand: 1 of 1\n  heron  at 100  was interrupted\n")
   })
 }
+
+// Kite only stalls above heron once heron has come down, and wren can't get home past a posed
+// heron.
+test "an arm that makes room isn't posed again if its overshoot is now blocked" with scenarios {
+  described = """
+    arm heron travel 900 near 0 pose 200
+    arm kite  travel 900 near 0 pose 500
+    arm wren  travel 900 near 0 pose 0
+    collide heron 210..900 with kite 400..500
+    collide heron 200..900 with wren 100
+    overshoot heron 20
+    simulate kite stalling after 420
+    """
+  with_tool(() => {
+    result = run_with_hands(described, "put wren 150\ngo\n")
+    expect result.stdout.starts_with("In the opening pose: 2 of 3\n  heron  at 200\n")
+    expect result.stdout.ends_with("  heron  at 199  can't get past kite to its pose\n")
+  })
+}

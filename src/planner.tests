@@ -1,9 +1,9 @@
 import random { Rng }
 import ./description
 import ./samples
-import ./sculpture { Sculpture }
+import ./sculpture { Arm, Sculpture }
 import ./span { Span }
-import ./tracker { Reply }
+import ./tracker { Reply, Track }
 
 // The plan for a sculpture, with a word such as "a>0" for each leg.
 fn plan_for(text: Str) -> Text { plan_from(Tracker.new(description.parse(text).sculpture)) }
@@ -216,8 +216,9 @@ test "an arm is homed and posed although five others have to make room" {
   expect legs.contains("c>0 c>4")
 }
 
-// A slow, plain model, which tries every safe sequence of single steps.
-data Belief { low: Int, high: Int, is_homed: Bool }
+// A slow, plain model, which tries every safe sequence of single steps. It counts how far a homed
+// arm has come down without turning back, but no further than its overshoot.
+data Belief { low: Int, high: Int, is_homed: Bool, steps_down: Int }
 
 fn is_safe(sculpture: Sculpture, beliefs: [Belief], arm: ArmId, low: Int, high: Int) -> Bool {
   for collision in sculpture.collisions {
@@ -234,16 +235,23 @@ fn is_safe(sculpture: Sculpture, beliefs: [Belief], arm: ArmId, low: Int, high: 
 }
 
 // In the worst case the switch only closes once the high end of the range has come down to it.
-fn after_step(belief: Belief, step: Int) -> Belief {
+fn after_step(belief: Belief, step: Int, arm: Arm) -> Belief {
+  low = max(belief.low + step, 0)
   high = max(belief.high + step, 0)
-  Belief { low: max(belief.low + step, 0), high, is_homed: belief.is_homed or high == 0 }
+  is_homed = belief.is_homed or high == 0
+  Belief { low, high, is_homed, steps_down: steps_down_at(low, belief, arm) }
+}
+
+fn steps_down_at(low: Int, before: Belief, arm: Arm) -> Int {
+  if not before.is_homed or low > before.low { return 0 }
+  min(before.steps_down + before.low - low, arm.overshoot)
 }
 
 fn beliefs_of(tracker: Tracker) -> List<Belief> {
-  tracker.tracks.map(track => Belief {
-    low: track.range.low,
-    high: track.range.high,
-    is_homed: track.is_homed,
+  List.filled_by(tracker.tracks.size, arm => {
+    Track { range, is_homed, peak, .. } = tracker.tracks[arm]
+    steps_down = (peak - range.high).clamp(0, tracker.sculpture.arms[arm].overshoot)
+    Belief { low: range.low, high: range.high, is_homed, steps_down }
   })
 }
 
@@ -256,7 +264,7 @@ fn every_arrangement(tracker: Tracker) -> List<List<Belief>> {
     for arm, before in beliefs {
       if tracker.tracks[arm].state is :faulty(_) { continue }
       for step in [-1, 1] {
-        after = after_step(before, step)
+        after = after_step(before, step, sculpture.arms[arm])
         if not is_safe(
           sculpture,
           beliefs,
@@ -281,7 +289,8 @@ fn every_arrangement(tracker: Tracker) -> List<List<Belief>> {
 fn posed_arms(sculpture: Sculpture, beliefs: [Belief]) -> Set<ArmId> {
   var posed = Set<ArmId>()
   for arm, belief in beliefs {
-    if belief.is_homed and belief.low == sculpture.arms[arm].pose { posed.add(arm) }
+    Arm { pose, overshoot, .. } = sculpture.arms[arm]
+    if belief.is_homed and belief.low == pose and belief.steps_down == overshoot { posed.add(arm) }
   }
 
   posed
@@ -301,7 +310,12 @@ fn after_plan(tracker: Tracker, legs: [Leg]) -> List<Belief> {
       min(before.low, end.range.low),
       max(before.high, end.range.high),
     )
-    planned[leg.arm] = Belief { low: end.range.low, high: end.range.high, is_homed: end.is_homed }
+    planned[leg.arm] = Belief {
+      low: end.range.low,
+      high: end.range.high,
+      is_homed: end.is_homed,
+      steps_down: steps_down_at(end.range.low, before, sculpture.arms[leg.arm]),
+    }
   }
 
   planned
@@ -505,4 +519,14 @@ test "two arms come down by turns" {
     overshoot b 20
     """)
     == "a>0 b>0 b>6 a>20 b>20 b>6 a>0 b>0"
+}
+
+test "with overshoots, no safe sequence of steps could home or pose one more" (seed: u64) {
+  set_time_limit(120s)
+  var rng = random.new(seed)
+  (arm_count, travel) = each((2, 12), (3, 6), (4, 3))
+  plain = samples.random_sculpture(edit rng, arm_count, travel)
+  sculpture = samples.with_overshoots(edit rng, plain, share: 0.7)
+  expect_nothing_missed(Tracker.new(sculpture))
+  expect_nothing_missed(partway_through(edit rng, sculpture))
 }

@@ -26,6 +26,16 @@ pub fn random_sculpture(edit rng: Rng, arm_count: Int, travel: Int) -> Sculpture
   Sculpture { arms, collisions }
 }
 
+// Gives about this share of the arms an overshoot, of any size that fits.
+pub fn with_overshoots(edit rng: Rng, sculpture: Sculpture, share: F64) -> Sculpture {
+  arms = sculpture.arms.map(arm => {
+    room = arm.travel - arm.pose
+    Arm { ..arm, overshoot: if room > 0 and rng.chance(share) { 1 + rng.below(room) } else { 0 } }
+  })
+
+  Sculpture { ..sculpture, arms }
+}
+
 fn random_zone(edit rng: Rng, arm_count: Int, travel: Int) -> Zone {
   arm = rng.below(arm_count)
   Zone { arm, span: random_span(edit rng, travel, max_width: travel / 2) }
