@@ -19,7 +19,7 @@ pub type Pace = in_one_go | stop_by_stop
 pub fn carry_out(edit draft: Draft, errand: Errand, pace: Pace) -> Bool {
   start = draft.legs.size
   var tried: Tried = Set()
-  while next_to_send(draft, errand, start) is some(arm) {
+  while next_to_send(draft, errand, start, pace) is some(arm) {
     target = draft.next_target(arm, errand.goal)
     was_sent = match pace {
       :in_one_go => send(edit draft, arm, target, edit tried)
@@ -38,9 +38,23 @@ pub fn carry_out(edit draft: Draft, errand: Errand, pace: Pace) -> Bool {
 }
 
 // The errand's own arm goes first. Then those that stepped aside go back, the latest first.
-fn next_to_send(draft: Draft, errand: Errand, start: Size) -> ArmId? {
+fn next_to_send(draft: Draft, errand: Errand, start: Size, pace: Pace) -> ArmId? {
+  // Arms that have to stay close would keep pulling each other up out of their poses. So one that
+  // has been pulled up finishes its overshoot at once, and they come down together.
+  if pace is :stop_by_stop {
+    pulled_up = draft.legs[start..].last_where(leg => is_partway_up(draft, errand, leg.arm))
+    if pulled_up is some(leg) { return leg.arm }
+  }
+
   if draft.is_off_target(errand, errand.arm) { return errand.arm }
   draft.legs[start..].last_where(leg => draft.is_off_target(errand, leg.arm))?.arm
+}
+
+fn is_partway_up(draft: Draft, errand: Errand, arm: ArmId) -> Bool {
+  errand.must_arrive[arm]
+    and draft.last_target(arm, errand.goal)
+      < draft.places[arm].range.low
+      < draft.next_target(arm, errand.goal)
 }
 
 // Nudges start afresh at each stop. Each stop is nearer to the target, so this still ends.

@@ -530,3 +530,11 @@ test "with overshoots, no safe sequence of steps could home or pose one more" (s
   expect_nothing_missed(Tracker.new(sculpture))
   expect_nothing_missed(partway_through(edit rng, sculpture))
 }
+
+test "arms that have to stay close are all posed, however far they have to overshoot" (seed: u64) {
+  set_time_limit(120s)
+  var rng = random.new(seed)
+  (arm_count, band_count) = each((2, 100), (5, 30), (40, 10))
+  row = samples.linked_row(edit rng, arm_count, band_count)
+  expect count_left_out(samples.with_overshoots(edit rng, row, share: each(0.2, 1.0))) == 0
+}
