@@ -51,17 +51,24 @@ fn without_detours(draft: Draft) -> List<Leg> {
   var kept = List<Leg?>()
   var turns = List.filled(draft.places.size, List<Size>())  // Where each arm's legs are in `kept`.
   for planned in draft.legs {
+    arm = draft.sculpture.arms[planned.arm]
     var leg = planned, keep = turns[leg.arm].size
     for index, turn in reverse turns[leg.arm] {
-      earlier = kept[turn] else panic("an arm's turn has no leg")
+      edit earlier = kept[turn] else panic("an arm's turn has no leg")
       neighbor_moved = draft.hazards[leg.arm].any(hazard => {
         turns[hazard.neighbor.arm].last() is some(latest) and latest > turn
       })
 
       if neighbor_moved or earlier.finds_switch() { break }
-      if earlier.from.sent_to(leg.target, draft.sculpture.arms[leg.arm]) == leg.end {
+      if earlier.from.sent_to(leg.target, arm) == leg.end {
         leg.from = earlier.from
         keep = index
+      } else if earlier.target > arm.top() {
+        // That leg is only needed as the overshoot, so it goes no higher.
+        leg.from = earlier.from.sent_to(arm.top(), arm)
+        earlier = Leg { ..earlier, target: arm.top(), end: leg.from }
+        keep = index + 1
+        break
       }
     }
 

@@ -538,3 +538,33 @@ test "arms that have to stay close are all posed, however far they have to overs
   row = samples.linked_row(edit rng, arm_count, band_count)
   expect count_left_out(samples.with_overshoots(edit rng, row, share: each(0.2, 1.0))) == 0
 }
+
+// Sends one arm to its switch and then to each target, and returns the targets that are kept.
+fn kept_targets(targets: [Int]) -> Text {
+  text = "arm a travel 99 near 0 pose 50\novershoot a 20"
+  var draft = Draft.new(Tracker.new(description.parse(text).sculpture))
+  for target in [0] + targets { expect draft.try_send(0, target) }
+  without_detours(draft).map(leg => "{leg.target}").join(" ")
+}
+
+test kept_targets {
+  [70, 50]         => "0 70 50"
+  [50, 70, 60, 50] => "0 70 50"
+  [70, 50, 70, 50] => "0 70 50"
+  [70, 50, 60]     => "0 60"
+  [70, 50, 40]     => "0 40"
+  [70, 50, 90]     => "0 90"
+  [90, 50]         => "0 70 50"
+  [90, 80, 60, 50] => "0 70 50"
+}
+
+test "with its detours left out, an arm ends the same, by legs that join up" (targets: List<u8>) {
+  text = "arm a travel 9 near 0 pose {each(0, 3)}\novershoot a 3"
+  tracker = Tracker.new(description.parse(text).sculpture)
+  var draft = Draft.new(tracker), replayed = Draft.new(tracker)
+  for target in targets { expect draft.try_send(0, target % 10) }
+
+  legs = without_detours(draft)
+  for leg in legs { expect replayed.try_send(0, leg.target) }
+  expect replayed.legs == legs and replayed.places == draft.places and legs.size <= 3
+}
