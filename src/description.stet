@@ -43,6 +43,11 @@ pub fn parse(text: Str) -> Description {
     )
   }
 
+  // An arm has just the overshoot that a line gives it.
+  claim if succeeds {
+    are_overshoots(lines_of("overshoot", text.lines()), result.sculpture.arms)
+  }
+
   // No line is passed over, as a misspelled one might be.
   claim if succeeds {
     every line in text.lines() { is_known(words_of(line)) }
@@ -56,6 +61,7 @@ pub fn parse(text: Str) -> Description {
   for index, line in lines {
     invariant are_arms(lines_of("arm", lines[..index]), reader.arms)
     invariant are_collisions(lines_of("collide", lines[..index]), reader.arms, reader.collisions)
+    invariant are_overshoots(lines_of("overshoot", lines[..index]), reader.arms)
 
     reader.add_line(words_before_comment(line)) catch mistake {
       fail InvalidLine { number: index + 1, message: mistake.message }
@@ -84,6 +90,9 @@ fn Reader.add_line(edit self, words: [Str]) {
       @arms.size == (old @arms).size + 1
         and @arms[..@arms.size - 1] == old @arms
         and spells_arm(words, @arms[@arms.size - 1])
+        and @arms[@arms.size - 1].overshoot == 0
+    } else if begins_with(words, "overshoot") {
+      adds_overshoot(words, old @arms, @arms)
     } else {
       @arms == old @arms
     }
@@ -272,6 +281,23 @@ spec fn spells_collision(words: [List<u8>], arms: [Arm], collision: Collision) -
     and spells_zone(words[4], words[5], arms, collision.second)
 }
 
+// overshoot NAME STEPS
+spec fn spells_overshoot(words: [List<u8>], arm: Arm) -> Bool {
+  words.size == 3
+    and words[1] == arm.name
+    and spells_number(words[2], arm.overshoot)
+    and arm.overshoot >= 1
+}
+
+// One arm that had no overshoot now has the one that the words give, and nothing else has changed.
+spec fn adds_overshoot(words: [List<u8>], before: [Arm], after: [Arm]) -> Bool {
+  after.size == before.size and any id, arm in after {
+    spells_overshoot(words, arm)
+      and before[id] == Arm { ..arm, overshoot: 0 }
+      and every other in 0..after.size { other == id or after[other] == before[other] }
+  }
+}
+
 spec fn are_arms(lines: [Str], arms: [Arm]) -> Bool {
   arms.size == lines.size and every at, line in lines { spells_arm(words_of(line), arms[at]) }
 }
@@ -279,6 +305,15 @@ spec fn are_arms(lines: [Str], arms: [Arm]) -> Bool {
 spec fn are_collisions(lines: [Str], arms: [Arm], collisions: [Collision]) -> Bool {
   collisions.size == lines.size
     and every at, line in lines { spells_collision(words_of(line), arms, collisions[at]) }
+}
+
+spec fn are_overshoots(lines: [Str], arms: [Arm]) -> Bool {
+  (every line in lines {
+    any arm in arms { spells_overshoot(words_of(line), arm) }
+  })
+    and every arm in arms {
+      arm.overshoot == 0 or any line in lines { spells_overshoot(words_of(line), arm) }
+    }
 }
 
 spec fn have_own_names(arms: [Arm]) -> Bool {

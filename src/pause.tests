@@ -1,3 +1,5 @@
+import ./samples { facts }
+
 // Heron is healthy, kite has stalled, and owl has stopped answering.
 fn new_pause() -> Pause {
   described = description.parse("""
@@ -12,13 +14,17 @@ fn new_pause() -> Pause {
   Pause.new(tracker)
 }
 
+fn what_is_known(pause: Pause) -> Text {
+  "{pause.tracker.sculpture} {pause.tracker.tracks.map(track => facts(track))} {pause.was_helped}"
+}
+
 // Has a + for each line that's accepted, and a - for each that isn't.
 fn verdicts(lines: Str) -> Text {
   var pause = new_pause(), marks = ""
   for line in lines.split(';') {
-    before = (pause.tracker, pause.was_helped)
+    before = what_is_known(pause)
     _ = pause.hear(line) catch _ {
-      expect (pause.tracker, pause.was_helped) == before
+      expect what_is_known(pause) == before
       marks.add("-")
       continue
     }

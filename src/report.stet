@@ -2,7 +2,7 @@
 import unicode
 import ./draft { Draft, Goal }
 import ./sculpture { Arm, ArmId }
-import ./tracker { Track, Tracker }
+import ./tracker { Track, Tracker, came_down, fits_trail, peak_tells_the_descent }
 
 pub table Outcome | heading: Str {
   posed           | "In the opening pose"
@@ -14,9 +14,11 @@ pub table Outcome | heading: Str {
 pub data Reason { text: Text, named: List<ArmId> = [], might_be_touching: Bool = false }
 
 pub fn outcome_of(track: Track, arm: Arm) -> Outcome {
+  proved require fits_trail(track)
   claim (result == :posed) == is_posed(track, arm)
   claim (result == :stalled) == (track.state == :faulty(:stalled))
 
+  proof peak_tells_the_descent(track.trail, arm)
   if track.is_posed(arm) { return :posed }
   if track.state is :faulty(:stalled) { :stalled } else { :needs_a_hand }
 }
@@ -102,6 +104,7 @@ spec fn is_posed(track: Track, arm: Arm) -> Bool {
     and track.is_homed
     and track.range.low == arm.pose
     and track.range.high == arm.pose
+    and (arm.overshoot == 0 or came_down(track.trail, arm))
 }
 
 pub spec fn has_every_arm_posed(tracker: Tracker) -> Bool {

@@ -4,6 +4,7 @@ import random { Rng }
 import ./sculpture { Arm, Collision, Sculpture, Zone }
 import ./simulator { Setup, Trouble }
 import ./span { Span }
+import ./tracker { State, Track }
 
 pub fn random_sculpture(edit rng: Rng, arm_count: Int, travel: Int) -> Sculpture {
   var arms = List<Arm>(), collisions = List<Collision>()
@@ -140,4 +141,9 @@ pub fn random_setup(edit rng: Rng) -> Setup {
   steps = rng.below(40)
   troubles: List<Trouble> = [:stalls_after(steps), :silent_after(steps), :dead_switch]
   Setup { trouble: if rng.chance(0.3) { rng.choice(troubles) } else { none } }
+}
+
+// All of a track but its trail, which only claims can read or compare.
+pub fn facts(track: Track) -> (Span, Bool, State, Int) {
+  (track.range, track.is_homed, track.state, track.peak)
 }

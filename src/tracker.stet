@@ -30,6 +30,9 @@ pub data Track {
   is_homed: Bool = false,
   state: State = :resting,
   peak: Position = 0,  // Where its last upward move ended, if it has made one since it was homed.
+
+  // For the claims: where each move has left it, starting with the one that found its switch.
+  trail: ProofOnly<List<Position>> = proof_only([]),
 }
 
 pub fn Track.is_posed(self, arm: Arm) -> Bool {
@@ -46,6 +49,9 @@ pub type Tracker { pub readonly sculpture: Sculpture, pub readonly tracks: List<
   claim every track in @tracks {
     if track.state is :moving(from, steps) { is_sweep(track.range, from, steps) }
   }
+
+  // An arm's peak is where it last began to come down.
+  claim every track in @tracks { fits_trail(track) }
 
   // If two arms might be touching, neither is moving. The exception is a lost arm, whose range
   // turned out to be wrong.
@@ -91,6 +97,7 @@ pub fn Tracker.start(edit self, arm: ArmId, steps: Steps) -> Bool {
   }
 
   claim @tracks[arm].is_homed == (old @tracks)[arm].is_homed
+  claim @tracks[arm].trail == (old @tracks)[arm].trail
   claim if not result { @tracks == old @tracks }
   claim only_changed(old self, self, arm)
 
@@ -165,6 +172,11 @@ pub fn Tracker.finish(edit self, arm: ArmId, reply: Reply) {
 
   claim if @tracks[arm].is_homed { (old @tracks)[arm].is_homed or reply == :hit_switch }
 
+  // A homed arm's trail gains each position that a move leaves it at, and nothing else.
+  claim if @tracks[arm].state is :resting and @tracks[arm].is_homed {
+    @tracks[arm].trail == (old @tracks)[arm].trail + [@tracks[arm].range.low]
+  }
+
   track = @tracks[arm]
   :moving(from, steps) = track.state else panic("the arm isn't moving")
 
@@ -182,11 +194,13 @@ pub fn Tracker.finish(edit self, arm: ArmId, reply: Reply) {
       range: Span { low: max(0, from.low + steps), high: from.high + steps },
       is_homed: track.is_homed,
       peak: if track.is_homed and steps > 0 { from.low + steps } else { track.peak },
+      trail: proof_only(if track.is_homed { track.trail + [from.low + steps] } else { [] }),
     }
     :hit_switch if from.low + steps <= 0 => Track {
       range: Span.at(0),
       is_homed: true,
       peak: track.peak,
+      trail: proof_only(track.trail + [0]),
     }
     :finished | :hit_switch => Track {
       range: Span { low: 0, high: @sculpture.arms[arm].travel },
@@ -279,6 +293,56 @@ spec fn might_touch(tracks: [Track], collision: Collision) -> Bool {
 spec fn has_lost_arm(tracks: [Track], collision: Collision) -> Bool {
   tracks.get(collision.first.arm)?.state == :faulty(:lost)
     or tracks.get(collision.second.arm)?.state == :faulty(:lost)
+}
+
+// Where the trail's last stretch without an upward move began.
+pub spec fn descent_start(trail: [Position]) -> Int {
+  last = trail.last() else return 0
+  before = trail[..trail.size - 1]
+  if before.last() is some(previous) and previous >= last { descent_start(before) } else { last }
+}
+
+// The trail ends at the pose, and has only gone down since it was high enough above it.
+pub spec fn came_down(trail: [Position], arm: Arm) -> Bool {
+  ends_at(trail, arm.pose) and any start in 0..trail.size {
+    trail[start] >= arm.pose + arm.overshoot and goes_down_from(trail, start)
+  }
+}
+
+spec fn ends_at(trail: [Position], position: Int) -> Bool { trail.last() == position }
+
+spec fn goes_down_from(trail: [Position], start: Int) -> Bool {
+  start >= 0 and every at in start + 1..trail.size { trail[at] <= trail[at - 1] }
+}
+
+pub proof fn peak_tells_the_descent(trail: [Position], arm: Arm) {
+  claim came_down(trail, arm)
+    == (ends_at(trail, arm.pose) and descent_start(trail) >= arm.pose + arm.overshoot)
+
+  if trail.size > 0 { descent_start_is_highest(trail) }
+}
+
+proof fn descent_start_is_highest(trail: [Position]) {
+  require trail.size > 0
+  claim any start in 0..trail.size {
+    goes_down_from(trail, start) and trail[start] == descent_start(trail)
+  }
+
+  claim every start in 0..trail.size {
+    if goes_down_from(trail, start) { trail[start] <= descent_start(trail) }
+  }
+
+  if trail.size > 1 { descent_start_is_highest(trail[..trail.size - 1]) }
+}
+
+pub spec fn fits_trail(track: Track) -> Bool {
+  from = if track.state is :moving(start, _) { start } else { track.range }
+  track.peak == descent_start(track.trail)
+    and if track.is_homed {
+      track.state is :faulty(_) or (ends_at(track.trail, from.low) and from.low == from.high)
+    } else {
+      track.trail.size == 0
+    }
 }
 
 spec fn is_as_found(track: Track, arm: Arm) -> Bool {

@@ -1,4 +1,5 @@
 import ./description
+import ./samples { facts }
 
 const heron = 0
 const wren = 1
@@ -61,11 +62,11 @@ test "only the switch homes an arm" {
   var tracker = tracker_with_wren_near("0")
   expect tracker.start(heron, -350)
   tracker.finish(heron, :finished)
-  expect tracker.tracks[heron] == Track { range: Span.at(0), is_homed: false }
+  expect facts(tracker.tracks[heron]) == facts(Track { range: Span.at(0), is_homed: false })
 
   expect tracker.start(heron, -1)
   tracker.finish(heron, :hit_switch)
-  expect tracker.tracks[heron] == Track { range: Span.at(0), is_homed: true }
+  expect facts(tracker.tracks[heron]) == facts(Track { range: Span.at(0), is_homed: true })
 }
 
 test "after an impossible reply, an arm might be anywhere" {
@@ -111,7 +112,7 @@ test "an arm that's put blocks its new range instead, and has to find its switch
   tracker.finish(wren, :hit_switch)
   range = Span { low: 400, high: 500 }
   expect tracker.put(wren, range)
-  expect tracker.tracks[wren] == Track { range, is_homed: false, state: :resting }
+  expect facts(tracker.tracks[wren]) == facts(Track { range, is_homed: false, state: :resting })
   expect not tracker.start(heron, -100)
 }
 
@@ -119,7 +120,8 @@ test "a stalled or lost arm that's put out of the way is still failed" {
   (reply, fault) = each((Reply.stalled, Fault.stalled), (:hit_switch, :lost))
   var tracker = tracker_with_failed_wren(reply)
   expect tracker.put(wren, Span.at(7))
-  expect tracker.tracks[wren] == Track { range: Span.at(7), is_homed: false, state: :faulty(fault) }
+  expect facts(tracker.tracks[wren])
+    == facts(Track { range: Span.at(7), is_homed: false, state: :faulty(fault) })
   expect not tracker.start(wren, -1) and tracker.start(heron, -100)
 }
 
