@@ -38,6 +38,10 @@ echo 'arm a travel 4294967295 near 0..4294967295 pose 4294967295' > long
 expect_exit 0 "$PROGRAM" long --stride 4294967295 --speed 9223372036854775807
 expect_text out 'a  at 4294967295'
 
+printf 'arm a travel 4294967295 near 0..4294967295 pose 0\novershoot a 4294967295\n' > long
+expect_exit 0 "$PROGRAM" long --stride 4294967295 --speed 9223372036854775807
+expect_text err 'a overshot to 4294967295'
+
 # A row of a thousand, in which each arm has to step aside before the one before it can.
 awk 'BEGIN {
   print "arm a0 travel 99 near 0..4 pose 50"
@@ -47,6 +51,11 @@ awk 'BEGIN {
   }
 }' > row
 expect_exit 0 "$PROGRAM" row --speed 1000000 --quiet
+expect_text out 'In the opening pose: 1000 of 1000'
+
+# The same row, where each arm's overshoot also needs the next to step aside.
+awk 'BEGIN { for (i = 0; i < 1000; i++) print "overshoot a" i " 7" }' | cat row - > worn
+expect_exit 0 "$PROGRAM" worn --speed 1000000 --quiet
 expect_text out 'In the opening pose: 1000 of 1000'
 
 # Each of forty arms has sixty lines with a stalled one, and only one of them is in its way. That
