@@ -65,4 +65,7 @@
 - An arm may wait on its way down from an overshoot, as for a neighbor or a new plan, and needn't
   start again unless it goes up or below its pose.
 - The commentary says "overshot to 220" when an arm goes up to exactly the top of its overshoot,
-  even if that also makes room.
+  even if that also makes room. A stop partway up or down to let a neighbor move is making room.
+- An arm whose overshoot has become blocked since it made it, as by a stalled neighbor, may still be
+  nudged: from its pose so that another can find its switch, or on its way down. It may then not get
+  back to its pose until that neighbor is helped.
