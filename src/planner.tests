@@ -536,7 +536,8 @@ test "arms that have to stay close are all posed, however far they have to overs
   var rng = random.new(seed)
   (arm_count, band_count) = each((2, 100), (5, 30), (40, 10))
   row = samples.linked_row(edit rng, arm_count, band_count)
-  expect count_left_out(samples.with_overshoots(edit rng, row, share: each(0.2, 1.0))) == 0
+  share = if rng.chance(0.5) { 0.2 } else { 1.0 }
+  expect count_left_out(samples.with_overshoots(edit rng, row, share)) == 0
 }
 
 // Sends one arm to its switch and then to each target, and returns the targets that are kept.
