@@ -75,3 +75,68 @@ README.md or NOTES.md names the first five, so I don't count them as bugs.
 
 7. **Should every posed arm get "reached its pose"?** If a neighbor's fault stops an arm just as it's
    passing its pose, the report rightly calls it posed, but the commentary never does.
+
+## 2027-01-08, second review, at 7ca67ea
+One small bug. The bug above is still open. I saw no collision, panic or hang.
+
+**Tried,** on the built program, where the first review didn't look:
+- 40,000 small sculptures with no overshoots, against a build from before there were any. Each had
+  the same report, and the same commentary for each arm.
+- 40,000 more, each also run with its `collide` lines doubled, with its lines shuffled, with faults
+  in unrelated arms, and with a bare `go`. None of those posed fewer arms, and a bare `go` moved none.
+- 72,000 small `--hands` sessions and 4,000 with forty arms, replayed to see if each posed arm that
+  moved had to.
+- 400 walls of forty turning arms, with `collide` lines worked out from their geometry. Also rows
+  that have to stay close, with and without a stall, and 20,000 free arms.
+- A real terminal, with Ctrl-C, Ctrl-D and Ctrl-S, half-typed lines, a silent motor and a hangup.
+  Also `nohup`, a link, `/dev/stdin`, a file given twice or cut short, the report piped back in, odd
+  names and ranges, and the options' limits.
+
+### Bug: after `go`, a posed arm can leave its pose although nobody needs the room
+Run this with `--hands`, and type `fix kite` and `go` in the pause:
+
+    arm heron travel 900 near 0 pose 600
+    arm wren  travel 900 near 0 pose 800
+    arm kite  travel 900 near 700 pose 0
+    collide kite 300..400 with wren 300..849
+    collide wren 850..900 with heron 500..900
+    collide kite 300..400 with heron 200..499
+    simulate kite stalling after 0
+
+**Right:** heron stays at 600. README.md says that posed arms "only move to make room", as the ticket
+for `--hands` did. Wren goes down to 299, kite finds its switch, and wren goes back. Heron at 600 is
+in the way of none of that.
+
+**Seen:** heron goes away and comes back before kite has moved at all, and wren's trip to 849 lets
+nobody by.
+
+    2.1s  wren moved to 849 to make room
+    2.3s  heron moved to 499 to make room
+    2.3s  heron moved to 500 to make room
+    2.5s  heron reached its pose
+    3.5s  wren moved to 299 to make room
+    4.8s  kite found its switch
+    5.4s  wren reached its pose
+
+With `simulate heron stalling after 650` added, that trip costs heron its pose: it's reported as
+stalled at 500..550, and the exit code is 1, where all three could have been posed. It's rare: 3 of
+the 72,000 small sessions, and none of the large ones. Like the bug above it's a needless trip, but it
+breaks another rule, and the build from before overshoots does it too.
+
+### For the owner to decide
+These go on from the seven above.
+
+8. **Should a second Ctrl-C lose the report?** Run examples/quartet.txt with `--speed 20`, and press
+   Ctrl-C after a second and again 0.3 s later. The program ends at once, in the middle of its moves,
+   and prints no report. That's the library's way of stopping, but README.md doesn't mention it, and
+   nothing shows that the first Ctrl-C was heard.
+9. **Should a description have to show that it's whole?** One that's cut short can still be valid.
+   The first 44 lines of examples/aviary.txt have no `collide` line, so all forty arms move at once,
+   and are posed without a warning. Real arms could collide. A closing line would catch that.
+
+More on two of the earlier questions:
+- **Question 3, the search's limit,** matters on lifelike sculptures too. With no fault, at least 27 of
+  the 400 walls left an arm out although all forty can be posed. A scratch copy with 9,000,000 trial
+  legs posed those, most in under a second. It took up to 37 s on walls where it still failed.
+- **Question 5, the silent plan,** is much longer after a stall. A row of forty arms with 6,864
+  `collide` lines took 0.4 s at top speed, and 12 s when its middle arm stalled.
