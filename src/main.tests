@@ -771,3 +771,52 @@ test "an arm that makes room isn't posed again if its overshoot is now blocked" 
     expect result.stdout.ends_with("  heron  at 199  can't get past kite to its pose\n")
   })
 }
+
+test "a pause warns of each arm that may still be moving, until it's fixed" with scenarios {
+  described = """
+    arm kite travel 900 near 500..560 pose 100
+    arm owl travel 900 near 0..5 pose 700
+    arm lark travel 900 near 100..110 pose 400
+    arm rook travel 900 near 200..210 pose 300
+    collide rook 150..210 with owl 10..650
+    simulate kite silent after 0
+    simulate lark stalling after 0
+    simulate rook silent after 0
+    """
+  rook_posed = """
+    In the opening pose: 2 of 4
+      owl   at 700
+      rook  at 300
+    Stalled: 1 of 4
+      lark  at 50..110
+    Need a helping hand: 1 of 4
+      kite  at 450..560  stopped answering
+
+    """
+  with_tool(() => {
+    expect run_with_hands(described, "fix rook\ngo\n") == CommandResult {
+      exit_code: 1,
+      stdout: """
+        In the opening pose: 0 of 4
+        Stalled: 1 of 4
+          lark  at 50..110
+        Need a helping hand: 3 of 4
+          kite  at 450..560  stopped answering
+          owl   at 0         can't get past rook to its pose
+          rook  at 150..210  stopped answering
+        Help rook: holds up 1
+        Help kite: holds up 0
+        Help lark: holds up 0
+        Careful: kite may still be moving
+        Careful: rook may still be moving
+        Waiting for go
+        rook is fixed
+        {rook_posed}Help kite: holds up 0
+        Help lark: holds up 0
+        Careful: kite may still be moving
+        Waiting for go
+        {rook_posed}
+        """,
+    }
+  })
+}
