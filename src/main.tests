@@ -820,3 +820,32 @@ test "a pause warns of each arm that may still be moving, until it's fixed" with
     }
   })
 }
+
+test "whatever is typed, each pause ends by warning of just the silent arms" (seed: u64)
+    with scenarios {
+  var rng = random.new(seed)
+  sculpture = samples.random_sculpture(edit rng, arm_count: 5, travel: 30)
+  var described = samples.description_of(sculpture)
+  for arm in sculpture.arms {
+    trouble = if rng.chance(0.6) { "silent" } else { "stalling" }
+    described.add("simulate {arm.name} {trouble} after {rng.below(40)}\n")
+  }
+
+  typed = List.filled_by(20, _ => match rng.below(6) {
+    0 => "put arm{rng.below(5)} {rng.below(31)}\n"
+    1 => "fix arm{rng.below(5)}\n"
+    else => "go\n"
+  })
+
+  with_tool(() => {
+    output = run_with_hands(described, typed.join("")).stdout
+    pauses = output.split_text("Waiting for go\n").list()
+    for pause in pauses[..pauses.size - 1] {
+      silent = pause.lines().filter(line => line.ends_with("stopped answering"))
+      warnings = silent.map(line => "Careful: {line.trim().cut(' ').0} may still be moving\n")
+      expect pause.ends_with(warnings.join("")) and pause.count("Careful") == warnings.size
+    }
+
+    expect not pauses[pauses.size - 1].contains("Careful")
+  })
+}

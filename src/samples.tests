@@ -57,6 +57,17 @@ pub fn collide_line(sculpture: Sculpture, collision: Collision) -> Text {
   "collide " + zones.map(zone => "{sculpture.arms[zone.arm].name} {zone.span}").join(" with ")
 }
 
+pub fn description_of(sculpture: Sculpture) -> Text {
+  var text = ""
+  for arm in sculpture.arms {
+    text.add("{arm_line(arm)}\n")
+    if arm.overshoot > 0 { text.add("overshoot {arm.name} {arm.overshoot}\n") }
+  }
+
+  for collision in sculpture.collisions { text.add("{collide_line(sculpture, collision)}\n") }
+  text
+}
+
 // One move of a dance: where each arm might be while it's made.
 type Frame = List<Span>
 
