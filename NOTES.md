@@ -23,6 +23,7 @@
 9. An arm with an overshoot is reported in the opening pose only if, after finding its switch, it
    came down to the pose from at least that far above without turning back, and hasn't moved since.
 10. A sculpture with no `overshoot` lines wakes as it did before there were any.
+11. Every pause warns me of each arm that stopped answering and isn't fixed.
 
 ## Other rules
 - If two arms' ranges reach into the same collision, they might be touching. Neither is moved, even

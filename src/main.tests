@@ -335,6 +335,7 @@ test "an arm that stopped answering has to be fixed before it's put" with scenar
       kite  at 450..560  stopped answering
       owl   at 0         can't get past kite to its pose
     Help kite: holds up 1
+    Careful: kite may still be moving
     Waiting for go
 
     """

@@ -90,7 +90,8 @@ fn wait_for_go(take known: Tracker, edit lines_read: Int) -> Next {
 
   claim before next_line() { next_line.calls.size == Pause.hear.calls.size }
 
-  say("{report.text(known, was_interrupted: false)}{holdups.text(known)}Waiting for go\n")
+  reported = report.text(known, was_interrupted: false)
+  say("{reported}{holdups.text(known)}{warnings(known)}Waiting for go\n")
 
   var pause = Pause.new(known)
   while next_line() is some(line) {
@@ -116,6 +117,18 @@ fn wait_for_go(take known: Tracker, edit lines_read: Int) -> Next {
 
   stop: Stop = if pause.was_helped { :after_help } else { :in_pause }
   :end(Ending { tracker: pause.end(), stop })
+}
+
+// A motor that stopped answering may not have finished its move.
+fn warnings(tracker: Tracker) -> Text {
+  var text = ""
+  for arm, track in tracker.tracks {
+    if track.state is :faulty(:silent) {
+      text.add("Careful: {tracker.sculpture.arms[arm].name} may still be moving\n")
+    }
+  }
+
+  text
 }
 
 fn whereabouts(tracker: Tracker, arm: ArmId) -> Text {
