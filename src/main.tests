@@ -850,3 +850,85 @@ test "whatever is typed, each pause ends by warning of just the silent arms" (se
     expect not pauses[pauses.size - 1].contains("Careful")
   })
 }
+
+const blocked_overshoot = """
+  arm heron travel 100 near 0..5 pose 50
+  arm kite travel 100 near 0..5 pose 10
+  arm wren travel 100 near 0..5 pose 95
+  collide heron 60..100 with kite 80..100
+  collide heron 40..100 with wren 40..60
+  overshoot heron 20
+  simulate kite stalling after 0
+
+  """
+
+const before_kite_is_put = """
+  In the opening pose: 2 of 3
+    heron  at 50
+    wren   at 95
+  Stalled: 1 of 3
+    kite  at 0..5
+  Need a helping hand: 0 of 3
+  Help kite: holds up 0
+  Waiting for go
+
+  """
+
+const heron_stays = """
+  In the opening pose: 1 of 3
+    heron  at 50
+  Stalled: 1 of 3
+    kite  at 90
+  Need a helping hand: 1 of 3
+    wren  at 70  found no way past heron to its switch
+  Help kite: holds up 0
+  Waiting for go
+
+  """
+
+test "a posed arm that couldn't get back stays, and its neighbor waits for help" with scenarios {
+  described = blocked_overshoot + "collide wren 90..100 with kite 80..100\n"
+  with_tool(() => {
+    expect run_with_hands(described, "put kite 90\nput wren 70\ngo\nfix kite\ngo\n")
+      == CommandResult {
+        stdout: """
+          {before_kite_is_put}kite is at 90, and might be touching wren
+          wren is at 70
+          {heron_stays}kite is fixed
+          In the opening pose: 3 of 3
+            heron  at 50
+            kite   at 10
+            wren   at 95
+          Stalled: 0 of 3
+          Need a helping hand: 0 of 3
+
+          """,
+      }
+  })
+}
+
+test "putting the posed arm makes the trade" with scenarios {
+  traded = """
+    In the opening pose: 1 of 3
+      wren  at 95
+    Stalled: 1 of 3
+      kite  at 90
+    Need a helping hand: 1 of 3
+      heron  at 0  can't get past kite to its pose
+
+    """
+  with_tool(() => {
+    expect run_with_hands(blocked_overshoot, "put kite 90\nput wren 70\ngo\nput heron 50\ngo\n")
+      == CommandResult {
+        exit_code: 1,
+        stdout: """
+          {before_kite_is_put}kite is at 90
+          wren is at 70
+          {heron_stays}heron is at 50
+          {traded}Help kite: holds up 1
+          Waiting for go
+          {traded}
+          """,
+      }
+  })
+}
