@@ -4,9 +4,9 @@ import ./description { Description }
 import ./motors { Motors }
 import ./report
 import ./samples
-import ./sculpture { Collision, Sculpture, Zone }
+import ./sculpture { Arm, Collision, Sculpture, Zone }
 import ./simulator { Machine, Rig, Setup, SimulatedMotors, Trouble }
-import ./span { max_position }
+import ./span { Span, max_position }
 import ./tracker { Steps }
 
 // The simulator panics if two arms could have touched.
@@ -170,5 +170,45 @@ test "whatever the motors say, the run ends and the report names each arm once" 
     text = report.text(wake(Tracker.new(sculpture), stride: 6, speed: 100), was_interrupted: false)
     for arm in sculpture.arms { expect text.count("\n  {arm.name} ") == 1 }
     expect not text.contains("past  to")
+  }
+}
+
+// Adds an arm that blocks some of the trio's overshoots once it's at 2 or more, and one that has no
+// neighbors.
+fn with_troublemakers(trio: Sculpture) -> Sculpture {
+  blocker = Arm { name: "blocker", travel: 5, rough_range: Span.at(1), pose: 0 }
+  loner = Arm { name: "loner", travel: 99, rough_range: Span.at(99), pose: 99 }
+  blocks = List.filled_by(3, arm => Collision {
+    first: Zone { arm, span: Span.at(trio.arms[arm].top()) },
+    second: Zone { arm: 3, span: Span { low: 2 + arm, high: 3 + arm } },
+  })
+
+  Sculpture { arms: trio.arms + [blocker, loner], collisions: trio.collisions + blocks }
+}
+
+// The loner's stall is in nobody's way, but it forces a new plan at any point of a run.
+test "an arm that's posed in one pause is posed in the next, unless it's put" (seed: u64) {
+  set_time_limit(120s)
+  var rng = random.new(seed)
+  trio = samples.solvable_sculpture(edit rng, arm_count: 3, travel: 12, reach: 2)
+  sculpture = with_troublemakers(samples.with_overshoots(edit rng, trio, share: 0.8))
+  var tracker = Tracker.new(sculpture), setups = List.filled(5, Setup {})
+  setups[3].trouble = :stalls_after(0)
+  for _ in 0..8 {
+    setups[4].trouble = :stalls_after(rng.below(30))
+    for arm, track in tracker.tracks { setups[arm].position = track.range.high }
+
+    before = copy tracker
+    with Rig = Machine.new(sculpture, setups, edit rng) {
+      with Motors = SimulatedMotors { speed: 100 } { tracker = wake(before, stride: 3, speed: 100) }
+    }
+
+    for id, arm in sculpture.arms {
+      if before.tracks[id].is_posed(arm) { expect tracker.tracks[id].is_posed(arm) }
+    }
+
+    expect tracker.put(rng.below(3), Span.at(rng.below(13)))
+    expect tracker.put(3, Span.at(rng.below(6)))
+    expect tracker.fix(4) and tracker.put(4, Span.at(99))
   }
 }
