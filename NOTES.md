@@ -16,7 +16,8 @@
 4. No arm is driven past the far end of its travel.
 5. An arm is reported in the opening pose only if it found its switch and is exactly there. One that
    I've put or fixed has to find its switch again.
-6. Arms that can't collide move at the same time, and a neighbor that can step aside is nudged.
+6. Arms that can't collide move at the same time, and a neighbor that can step aside is nudged,
+   unless that would break rule 12.
 7. The run always ends, or with `--hands` pauses for me, and each report names every arm once.
 8. Nothing starts moving while my hands may be in the sculpture. A pause begins only when every move
    has ended or its motor has fallen silent, and no move starts until my `go` is accepted.
@@ -24,6 +25,8 @@
    came down to the pose from at least that far above without turning back, and hasn't moved since.
 10. A sculpture with no `overshoot` lines wakes as it did before there were any.
 11. Every pause warns me of each arm that stopped answering and isn't fixed.
+12. An arm that a pause reports as posed is posed in the next report too, unless I put it, or a new
+    fault or a signal comes. It only leaves its pose if the run will bring it back.
 
 ## Other rules
 - If two arms' ranges reach into the same collision, they might be touching. Neither is moved, even
@@ -51,8 +54,8 @@
   arm.
 - It's also refused if a comment goes on after a line break other than LF or CR LF, such as a lone
   CR, since what follows would look like a line of its own and be ignored.
-- After a `go`, a posed arm that steps aside so that another can find its switch is posed again like
-  any other. So for the reasons above, it may not get back.
+- If a new fault comes while an arm that the last pause reported as posed is making room, that arm
+  gets its pose back before any other, if a way is found.
 - A posed arm stays posed when a neighbor is put where they might be touching. Only the neighbor is
   reported as touching, and gets a `Help` line.
 - In a pause, a line that isn't UTF-8 isn't understood. Input that can't be read counts as its end,
@@ -68,5 +71,5 @@
 - The commentary says "overshot to 220" when an arm goes up to exactly the top of its overshoot,
   even if that also makes room. A stop partway up or down to let a neighbor move is making room.
 - An arm whose overshoot has become blocked since it made it, as by a stalled neighbor, may still be
-  nudged: from its pose so that another can find its switch, or on its way down. It may then not get
-  back to its pose until that neighbor is helped.
+  nudged if no pause has reported it as posed: from its pose so that another can find its switch, or
+  on its way down. It may then not get back to its pose until that neighbor is helped.

@@ -7,9 +7,9 @@ import ./samples
 import ./sculpture { Arm, Sculpture }
 
 // Returns false if no plan was needed.
-fn Conductor.plan(edit self) -> Bool {
+fn Conductor.plan(edit self, promised: [ArmId] = []) -> Bool {
   tracker = @plan_request() else return false
-  @follow(planner.plan(tracker))
+  @follow(planner.plan(tracker, promised))
   true
 }
 
@@ -106,6 +106,7 @@ fn rehearse(edit rng: Rng, sculpture: Sculpture, fault_chance: F64) -> Tracker {
 // Runs the arms one step at a time, in a random order, and checks them after every step.
 fn carry_on(edit rng: Rng, known: Tracker, edit arms: [RealArm], fault_chance: F64) -> Tracker {
   sculpture = known.sculpture
+  promised = known.posed_arms()
   var conductor = Conductor.new(known, stride: 1 + rng.below(12))
   for _ in 0..1_000_000 {
     id = rng.below(arms.size)
@@ -113,7 +114,7 @@ fn carry_on(edit rng: Rng, known: Tracker, edit arms: [RealArm], fault_chance: F
       match conductor.next_cue(id) {
         :go(steps) => arms[id] = RealArm { ..arms[id], steps_left: steps, is_awaited: true }
         :wait => {}
-        :done => if not arms.any(other => other.is_awaited) and not conductor.plan() {
+        :done => if not arms.any(other => other.is_awaited) and not conductor.plan(promised) {
           return conductor.tracker
         }
       }
@@ -158,7 +159,7 @@ test "with no faults, the arms end where the plan leaves them" (seed: u64) {
   plain = samples.random_sculpture(edit rng, arm_count: 1 + rng.below(7), travel: 30)
   sculpture = each(plain, samples.with_overshoots(edit rng, plain, share: 0.5))
   var places = sculpture.arms.map(arm => Place { range: arm.rough_range, is_homed: false })
-  for leg in planner.plan(Tracker.new(sculpture)) { places[leg.arm] = leg.end }
+  for leg in planner.plan(Tracker.new(sculpture), promised: []) { places[leg.arm] = leg.end }
 
   tracker = rehearse(edit rng, sculpture, fault_chance: 0.0)
   expect Draft.new(tracker).places == places

@@ -42,9 +42,9 @@ pub fn Leg.finds_switch(self) -> Bool { @target == 0 and not @from.is_homed }
 
 pub type Goal = switch | pose
 
-// The job of bringing one arm to the goal. Any other arm that has to end there is there already,
-// and has to go back if it steps aside.
-pub data Errand { arm: ArmId, goal: Goal, must_arrive: List<Bool> }
+// The job of bringing one arm to its goal. Any other arm that has a goal is there already, and has
+// to go back if it steps aside.
+pub data Errand { arm: ArmId, goals: List<Goal?> }
 
 pub type Draft {
   pub readonly sculpture: Sculpture,
@@ -52,6 +52,7 @@ pub type Draft {
   pub readonly is_movable: List<Bool>,
   pub readonly places: List<Place>,
   pub readonly legs: List<Leg> = [],
+  pub promised: List<ArmId> = [],  // Once posed, these go back after making room for any errand.
 }
 
 // Starts from where the arms are now. None of them may be moving.
@@ -143,10 +144,21 @@ pub fn Draft.way_to(self, arm: ArmId, goal: Goal) -> Span {
   @places[arm].sweep_to(@next_target(arm, goal)).joined_with(Span.at(@last_target(arm, goal)))
 }
 
+// An arm that has found its switch needn't stay there.
 pub fn Draft.has_arrived(self, arm: ArmId, goal: Goal) -> Bool {
-  @places[arm].is_at(@last_target(arm, goal)) and (goal is :switch or @places[arm].is_lined_up)
+  place = @places[arm]
+  match goal {
+    :switch => place.is_homed
+    :pose => place.is_lined_up and place.is_at(@sculpture.arms[arm].pose)
+  }
+}
+
+// Returns none if the arm has no goal in this errand, or has arrived.
+pub fn Draft.unmet_goal(self, errand: Errand, arm: ArmId) -> Goal? {
+  goal = try errand.goals[arm]
+  if @has_arrived(arm, goal) { none } else { goal }
 }
 
 pub fn Draft.is_off_target(self, errand: Errand, arm: ArmId) -> Bool {
-  errand.must_arrive[arm] and not @has_arrived(arm, errand.goal)
+  @unmet_goal(errand, arm) is not none
 }

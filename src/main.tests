@@ -756,7 +756,7 @@ test "an arm that's interrupted at its pose on the way up isn't posed" with scen
 
 // Kite only stalls above heron once heron has come down, and wren can't get home past a posed
 // heron.
-test "an arm that makes room isn't posed again if its overshoot is now blocked" with scenarios {
+test "a posed arm doesn't make room if its overshoot is now blocked" with scenarios {
   described = """
     arm heron travel 900 near 0 pose 200
     arm kite  travel 900 near 0 pose 500
@@ -769,7 +769,8 @@ test "an arm that makes room isn't posed again if its overshoot is now blocked" 
   with_tool(() => {
     result = run_with_hands(described, "put wren 150\ngo\n")
     expect result.stdout.starts_with("In the opening pose: 2 of 3\n  heron  at 200\n")
-    expect result.stdout.ends_with("  heron  at 199  can't get past kite to its pose\n")
+    expect result.stdout.count("In the opening pose: 1 of 3\n  heron  at 200\n") == 2
+    expect result.stdout.ends_with("  wren  at 150  found no way past heron to its switch\n")
   })
 }
 

@@ -20,7 +20,8 @@ pub fn carry_out(edit draft: Draft, errand: Errand, pace: Pace) -> Bool {
   start = draft.legs.size
   var tried: Tried = Set()
   while next_to_send(draft, errand, start, pace) is some(arm) {
-    target = draft.next_target(arm, errand.goal)
+    goal = errand.goals[arm] else panic("an arm with no goal is off target")
+    target = draft.next_target(arm, goal)
     was_sent = match pace {
       :in_one_go => send(edit draft, arm, target, edit tried)
       :stop_by_stop => tried.add((arm, target)) and send_by_stops(edit draft, arm, target)
@@ -51,10 +52,8 @@ fn next_to_send(draft: Draft, errand: Errand, start: Size, pace: Pace) -> ArmId?
 }
 
 fn is_partway_up(draft: Draft, errand: Errand, arm: ArmId) -> Bool {
-  errand.must_arrive[arm]
-    and draft.last_target(arm, errand.goal)
-      < draft.places[arm].range.low
-      < draft.next_target(arm, errand.goal)
+  goal = errand.goals[arm] else return false
+  draft.last_target(arm, goal) < draft.places[arm].range.low < draft.next_target(arm, goal)
 }
 
 // Nudges start afresh at each stop. Each stop is nearer to the target, so this still ends.

@@ -26,15 +26,37 @@ table Tactic         | waits_its_turn: Bool {
 
 const quick_tactics = Tactic.all.filter(tactic => tactic is not :long_search)
 
-pub fn plan(tracker: Tracker) -> List<Leg> {
+// The promised arms are those that the last pause reported as posed. Each that's in its pose is
+// there again at the end of the plan, whatever that costs the others.
+pub fn plan(tracker: Tracker, promised: [ArmId]) -> List<Leg> {
+  // It takes fewer legs to home all the arms before any goes back, so that's tried first.
   var draft = Draft.new(tracker)
+  home_and_pose(edit draft)
+  if promised.any(arm => is_pending(draft, arm, :pose)) {
+    draft.undo_from(0)
+    keep_promises(edit draft, promised)
+    home_and_pose(edit draft)
+  }
+
+  without_detours(draft)
+}
+
+// A fault may have come while some of these arms were making room, and they go back first.
+fn keep_promises(edit draft: Draft, promised: [ArmId]) {
+  draft.promised = promised
+  for arm in promised {
+    if is_pending(draft, arm, :pose) {
+      _ = Tactic.all.any(tactic => attempt(edit draft, arm, :pose, tactic))
+    }
+  }
+}
+
+fn home_and_pose(edit draft: Draft) {
   _ = pursue(edit draft, :switch, Tactic.all)
 
   // Posing may clear the way for an arm that the search gave up on homing. Each time around homes
   // one more, so this ends.
   while pursue(edit draft, :pose, Tactic.all) and pursue(edit draft, :switch, quick_tactics) {}
-
-  without_detours(draft)
 }
 
 // Brings all the arms that it can to the goal, and returns false if there were none.
@@ -121,11 +143,17 @@ fn go_straight(edit draft: Draft, arm: ArmId, goal: Goal) -> Bool {
 // A homed arm stays homed wherever it goes, but a posed one has to return. So every errand leaves
 // fewer arms pending, and planning ends.
 fn errand_for(draft: Draft, arm: ArmId, goal: Goal) -> Errand {
-  must_arrive = List.filled_by(draft.places.size, other => {
-    other == arm or (goal is :pose and draft.has_arrived(other, goal))
-  })
+  var goals = List<Goal?>.filled(draft.places.size, none)
+  for other in 0..goals.size {
+    if goal is :pose and draft.has_arrived(other, :pose) { goals[other] = :pose }
+  }
 
-  Errand { arm, goal, must_arrive }
+  for other in draft.promised {
+    if draft.has_arrived(other, :pose) { goals[other] = :pose }
+  }
+
+  goals[arm] = goal
+  Errand { arm, goals }
 }
 
 fn would_block_neighbor(draft: Draft, arm: ArmId, goal: Goal) -> Bool {

@@ -9,7 +9,8 @@ import ./tracker { Reply, Track }
 fn plan_for(text: Str) -> Text { plan_from(Tracker.new(description.parse(text).sculpture)) }
 
 fn plan_from(tracker: Tracker) -> Text {
-  plan(tracker).map(leg => "{tracker.sculpture.arms[leg.arm].name}>{leg.target}").join(" ")
+  legs = plan(tracker, tracker.posed_arms())
+  legs.map(leg => "{tracker.sculpture.arms[leg.arm].name}>{leg.target}").join(" ")
 }
 
 test "an arm finds its switch before it's posed, even if it seems to be there already" {
@@ -321,17 +322,20 @@ fn after_plan(tracker: Tracker, legs: [Leg]) -> List<Belief> {
   planned
 }
 
-fn expect_nothing_missed(tracker: Tracker) {
+// A sequence only counts if it leaves the promised arms posed.
+fn expect_nothing_missed(tracker: Tracker, promised: [ArmId] = []) {
   sculpture = tracker.sculpture
   possible = every_arrangement(tracker)
 
-  planned = after_plan(tracker, plan(tracker))
+  planned = after_plan(tracker, plan(tracker, promised))
   expect possible.has(planned)
   posed = posed_arms(sculpture, planned)
+  expect promised.all(arm => posed.has(arm))
   for beliefs in possible {
-    for arm, belief in beliefs { expect planned[arm].is_homed or not belief.is_homed }
-
     also_posed = posed_arms(sculpture, beliefs)
+    if not promised.all(arm => also_posed.has(arm)) { continue }
+
+    for arm, belief in beliefs { expect planned[arm].is_homed or not belief.is_homed }
     expect not (also_posed.has_all(posed) and also_posed.size > posed.size)
   }
 }
@@ -384,7 +388,7 @@ test "nor could it with four to six arms, from the start or partway through" (se
 // Returns how many arms the plan leaves out, in a sculpture that has a way for all of them.
 fn count_left_out(sculpture: Sculpture) -> Int {
   tracker = Tracker.new(sculpture)
-  legs = plan(tracker)
+  legs = plan(tracker, promised: [])
   var draft = Draft.new(tracker)
   for leg in legs { expect draft.try_send(leg.arm, leg.target) }
 
@@ -436,7 +440,7 @@ test "arms that have to stay close are all posed, however many turns it takes" (
 
 // What's known once the plan has been carried out with no faults.
 fn carried_out(take tracker: Tracker) -> Tracker {
-  for leg in plan(tracker) {
+  for leg in plan(tracker, promised: []) {
     steps = if leg.finds_switch() {
       -leg.from.range.high - 1
     } else {
@@ -538,6 +542,42 @@ test "arms that have to stay close are all posed, however far they have to overs
   row = samples.linked_row(edit rng, arm_count, band_count)
   share = if rng.chance(0.5) { 0.2 } else { 1.0 }
   expect count_left_out(samples.with_overshoots(edit rng, row, share)) == 0
+}
+
+test "nor could one that brings the posed arms back, when overshoots get blocked" (seed: u64) {
+  set_time_limit(120s)
+  var rng = random.new(seed)
+  trio = samples.solvable_sculpture(edit rng, arm_count: 3, travel: 6, reach: 2)
+  sculpture = samples.with_blocker(samples.with_overshoots(edit rng, trio, share: 0.8))
+  var tracker = carried_out(Tracker.new(sculpture))
+  expect tracker.start(3, -1)
+  tracker.finish(3, :stalled)
+  expect tracker.put(3, Span.at(2 + rng.below(4)))
+  expect tracker.put(rng.below(3), Span.at(rng.below(7)))
+  expect_nothing_missed(tracker, tracker.posed_arms())
+}
+
+// At its switch, b is in the way of a's return.
+test "an arm finds its switch and leaves again, so that a posed one can get back" {
+  var tracker = carried_out(
+    Tracker.new(
+      description.parse("""
+        arm a travel 99 near 0 pose 50
+        arm b travel 99 near 0 pose 20
+        arm c travel 99 near 0 pose 50
+        arm d travel 99 near 0 pose 90
+        arm e travel 99 near 0 pose 0
+        collide a 40..99 with b 0..9
+        collide c 40..99 with d 40..60
+        collide c 60..99 with e 90
+        overshoot c 20
+        """).sculpture
+    )
+  )
+  expect tracker.start(4, -1)
+  tracker.finish(4, :stalled)
+  for (arm, position) in [(1, 20), (3, 90), (4, 90)] { expect tracker.put(arm, Span.at(position)) }
+  expect plan_from(tracker) == "a>39 b>0 b>10 a>50 b>20"
 }
 
 // Sends one arm to its switch and then to each target, and returns the targets that are kept.

@@ -37,6 +37,17 @@ pub fn with_overshoots(edit rng: Rng, sculpture: Sculpture, share: F64) -> Sculp
   Sculpture { ..sculpture, arms }
 }
 
+// Adds a fourth arm, which blocks some of the trio's overshoots if it's at 2 or more.
+pub fn with_blocker(trio: Sculpture) -> Sculpture {
+  blocker = Arm { name: "blocker", travel: 5, rough_range: Span.at(1), pose: 0 }
+  blocks = List.filled_by(3, arm => Collision {
+    first: Zone { arm, span: Span.at(trio.arms[arm].top()) },
+    second: Zone { arm: 3, span: Span { low: 2 + arm, high: 3 + arm } },
+  })
+
+  Sculpture { arms: trio.arms + [blocker], collisions: trio.collisions + blocks }
+}
+
 fn random_zone(edit rng: Rng, arm_count: Int, travel: Int) -> Zone {
   arm = rng.below(arm_count)
   Zone { arm, span: random_span(edit rng, travel, max_width: travel / 2) }

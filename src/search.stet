@@ -35,7 +35,8 @@ pub fn carry_out(edit draft: Draft, errand: Errand, effort: Effort) -> Verdict {
 
 // Whether a faulty arm is in the way. The search could use all of its tries to find that out.
 fn is_walled_off(draft: Draft, errand: Errand) -> Bool {
-  sweep = draft.way_to(errand.arm, errand.goal)
+  goal = draft.unmet_goal(errand, errand.arm) else return false
+  sweep = draft.way_to(errand.arm, goal)
   draft.blockers(errand.arm, sweep).any(blocker => not draft.is_movable[blocker])
 }
 
@@ -90,10 +91,9 @@ fn explore(
 
 fn steps_left(draft: Draft, errand: Errand, group: [ArmId]) -> Int {
   group.sum(arm => {
-    if not errand.must_arrive[arm] { return 0 }
-
-    next = draft.next_target(arm, errand.goal)
-    (next - draft.places[arm].range.low).abs() + next - draft.last_target(arm, errand.goal)
+    goal = draft.unmet_goal(errand, arm) else return 0
+    next = draft.next_target(arm, goal)
+    (next - draft.places[arm].range.low).abs() + next - draft.last_target(arm, goal)
   })
 }
 

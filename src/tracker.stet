@@ -213,6 +213,15 @@ pub fn Tracker.finish(edit self, arm: ArmId, reply: Reply) {
 
 pub fn Tracker.is_still(self) -> Bool { @tracks.all(track => track.state is not :moving(..)) }
 
+pub fn Tracker.posed_arms(self) -> List<ArmId> {
+  var posed = List<ArmId>()
+  for arm, track in @tracks {
+    if track.is_posed(@sculpture.arms[arm]) { posed.push(arm) }
+  }
+
+  posed
+}
+
 // Takes the sculptor's word for where an arm is. Returns false if it stopped answering, since it
 // may still be moving.
 pub fn Tracker.put(edit self, arm: ArmId, range: Span) -> Bool {

@@ -24,11 +24,12 @@ pub fn wake(take known: Tracker, stride: Stride, speed: Speed) -> Tracker {
   claim before motors.move(_, _, _) { Conductor.snapshot never called }
 
   arm_count = known.tracks.size
+  promised = known.posed_arms()  // No arm is posed before the first pause.
   with Stage = Conductor.new(known, stride) {
     // An arm has only one fault, so there's at most one new plan for each.
     while Stage.plan_request() is some(tracker) {
       // A plan can take a long time, and on another thread it can be canceled.
-      legs = cores.compute(() => planner.plan(tracker)) else break
+      legs = cores.compute(() => planner.plan(tracker, promised)) else break
       Stage.follow(legs)
       tasks.each_index(arm_count, arm => drive(arm, speed))
     }

@@ -173,25 +173,14 @@ test "whatever the motors say, the run ends and the report names each arm once" 
   }
 }
 
-// Adds an arm that blocks some of the trio's overshoots once it's at 2 or more, and one that has no
-// neighbors.
-fn with_troublemakers(trio: Sculpture) -> Sculpture {
-  blocker = Arm { name: "blocker", travel: 5, rough_range: Span.at(1), pose: 0 }
-  loner = Arm { name: "loner", travel: 99, rough_range: Span.at(99), pose: 99 }
-  blocks = List.filled_by(3, arm => Collision {
-    first: Zone { arm, span: Span.at(trio.arms[arm].top()) },
-    second: Zone { arm: 3, span: Span { low: 2 + arm, high: 3 + arm } },
-  })
-
-  Sculpture { arms: trio.arms + [blocker, loner], collisions: trio.collisions + blocks }
-}
-
 // The loner's stall is in nobody's way, but it forces a new plan at any point of a run.
 test "an arm that's posed in one pause is posed in the next, unless it's put" (seed: u64) {
   set_time_limit(120s)
   var rng = random.new(seed)
   trio = samples.solvable_sculpture(edit rng, arm_count: 3, travel: 12, reach: 2)
-  sculpture = with_troublemakers(samples.with_overshoots(edit rng, trio, share: 0.8))
+  blocked = samples.with_blocker(samples.with_overshoots(edit rng, trio, share: 0.8))
+  loner = Arm { name: "loner", travel: 99, rough_range: Span.at(99), pose: 99 }
+  sculpture = Sculpture { ..blocked, arms: blocked.arms + [loner] }
   var tracker = Tracker.new(sculpture), setups = List.filled(5, Setup {})
   setups[3].trouble = :stalls_after(0)
   for _ in 0..8 {
