@@ -609,3 +609,61 @@ test "with its detours left out, an arm ends the same, by legs that join up" (ta
   for leg in legs { expect replayed.try_send(0, leg.target) }
   expect replayed.legs == legs and replayed.places == draft.places and legs.size <= 3
 }
+
+// A slow, plain model of a plan that's carried out. It's none if some move isn't clear.
+fn replayed(tracker: Tracker, moves: [(ArmId, Int)]) -> List<Belief>? {
+  sculpture = tracker.sculpture
+  var beliefs = beliefs_of(tracker)
+  for (arm, target) in moves {
+    before = beliefs[arm]
+    step = if target == 0 { -before.high } else { target - before.low }
+    after = after_step(before, step, sculpture.arms[arm])
+    low = min(before.low, after.low)
+    if not is_safe(sculpture, beliefs, arm, low, max(before.high, after.high)) { return none }
+    beliefs[arm] = after
+  }
+
+  beliefs
+}
+
+// Tries each trip with every nearer target and with none, and also without the arm's next few.
+fn expect_no_needless_trip(tracker: Tracker) {
+  legs = plan(tracker, tracker.posed_arms())
+  moves = legs.map(leg => (leg.arm, Int(leg.target)))
+  planned = replayed(tracker, moves) else panic("the plan isn't clear")
+  posed = posed_arms(tracker.sculpture, planned)
+  for turn, leg in legs {
+    from = leg.from.range.low
+    var later = copy moves[turn + 1..], skipped = copy leg
+    while not skipped.finds_switch() {
+      for target in min(from, leg.target + 1)..=max(from, leg.target - 1) {
+        shorter: List<(ArmId, Int)> = if target == from { [] } else { [(leg.arm, target)] }
+        if replayed(tracker, moves[..turn] + shorter + later) is some(beliefs) {
+          expect not posed_arms(tracker.sculpture, beliefs).has_all(posed)
+        }
+      }
+
+      next = later.find_where(move => move.0 == leg.arm) else break
+      skipped = legs[legs.size - later.size + next]
+      _ = later.remove(next)
+    }
+  }
+}
+
+test "no trip could be left out or cut shorter, before help or after it" (seed: u64) {
+  set_time_limit(120s)
+  var rng = random.new(seed)
+  plain = each(
+    samples.random_sculpture(edit rng, arm_count: 4, travel: 30),
+    samples.solvable_sculpture(edit rng, arm_count: 4, travel: 20, reach: 3),
+    samples.linked_row(edit rng, arm_count: 3, band_count: 8),
+  )
+  sculpture = samples.with_overshoots(edit rng, plain, share: each(0.0, 0.5))
+  expect_no_needless_trip(Tracker.new(sculpture))
+
+  var tracker = carried_out(partway_through(edit rng, sculpture))
+  arm = rng.below(sculpture.arms.size)
+  _ = tracker.fix(arm)
+  expect tracker.put(arm, samples.random_span(edit rng, sculpture.arms[arm].travel, max_width: 2))
+  expect_no_needless_trip(tracker)
+}
