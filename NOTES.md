@@ -23,7 +23,8 @@
    has ended or its motor has fallen silent, and no move starts until my `go` is accepted.
 9. An arm with an overshoot is reported in the opening pose only if, after finding its switch, it
    came down to the pose from at least that far above without turning back, and hasn't moved since.
-10. A sculpture with no `overshoot` lines wakes as it did before there were any.
+10. A sculpture with no `overshoot` lines wakes as it did before there were any, apart from rules 11
+    and 12, and the trips that README.md says are left out or cut shorter.
 11. Every pause warns me of each arm that stopped answering and isn't fixed.
 12. An arm that a pause reports as posed is posed in the next report too, unless I put it, or a new
     fault or a signal comes. It only leaves its pose if the run will bring it back.

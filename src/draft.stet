@@ -106,18 +106,28 @@ pub fn Draft.undo_from(edit self, start: Size) {
 // overshoot, and just outside each end of each of its zones. Anywhere else, it's in the way at
 // least as much as at one of these.
 pub fn Draft.stops(self, arm: ArmId) -> List<Position> {
-  place = @places[arm]
+  @stops_where(arm, @places[arm], _ => true)
+}
+
+// The stops that an arm would pass on its way from a place to a target, with the nearest first.
+pub fn Draft.stops_on_the_way(self, arm: ArmId, from: Place, target: Position) -> List<Position> {
+  here = from.range.low
+  stops = @stops_where(arm, from, stop => min(here, target) < stop < max(here, target))
+  if target < here { stops.reversed() } else { stops }
+}
+
+fn Draft.stops_where(self, arm: ArmId, place: Place, keep: fn(Position) -> Bool) -> List<Position> {
   width = place.range.high - place.range.low
   highest = @sculpture.arms[arm].travel - width
 
-  var stops: List<Position> = [0]
+  var stops: List<Position> = if keep(0) { [0] } else { [] }
   for stop in [@sculpture.arms[arm].pose, @sculpture.arms[arm].top()] {
-    if place.is_homed and stop <= highest { stops.push(stop) }
+    if place.is_homed and stop <= highest and keep(stop) { stops.push(stop) }
   }
 
   for hazard in @hazards[arm] {
     for stop in [hazard.own.low - 1 - width, hazard.own.high + 1] {
-      if 0 < stop <= highest { stops.push(stop) }
+      if 0 < stop <= highest and keep(stop) { stops.push(stop) }
     }
   }
 

@@ -59,9 +59,7 @@ fn is_partway_up(draft: Draft, errand: Errand, arm: ArmId) -> Bool {
 // Nudges start afresh at each stop. Each stop is nearer to the target, so this still ends.
 fn send_by_stops(edit draft: Draft, arm: ArmId, target: Position) -> Bool {
   while not draft.places[arm].is_at(target) {
-    here = draft.places[arm].range.low
-    on_the_way = draft.stops(arm).filter(stop => min(here, target) < stop < max(here, target))
-    next = on_the_way.min_by(stop => (stop - here).abs()) else target
+    next = draft.stops_on_the_way(arm, draft.places[arm], target).first() else target
     var tried: Tried = Set()
     if not send(edit draft, arm, next, edit tried) { return false }
   }

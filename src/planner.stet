@@ -11,6 +11,7 @@ import ./nudging
 import ./sculpture { ArmId }
 import ./search
 import ./tracker { Tracker }
+import ./trimming
 
 // Each is tried only when those above it get nowhere. To wait its turn, an arm stays away from its
 // goal while a neighbor still has to get by, which saves nudging it out again. A short search comes
@@ -38,7 +39,23 @@ pub fn plan(tracker: Tracker, promised: [ArmId]) -> List<Leg> {
     home_and_pose(edit draft)
   }
 
-  without_detours(draft)
+  tidy_up(edit draft)
+  draft.legs
+}
+
+// Leaving out a trip may clear the way for an arm that the search gave up on.
+fn tidy_up(edit draft: Draft) {
+  loop {
+    trimming.trim(edit draft)
+    trimmed = draft.legs.size
+    for arm in 0..draft.places.size {
+      for goal in Goal.all {
+        if is_pending(draft, arm, goal) { _ = go_straight(edit draft, arm, goal) }
+      }
+    }
+
+    if draft.legs.size == trimmed { return }
+  }
 }
 
 // A fault may have come while some of these arms were making room, and they go back first.
@@ -64,43 +81,6 @@ fn pursue(edit draft: Draft, goal: Goal, tactics: [Tactic]) -> Bool {
   start = draft.legs.size
   while tactics.any(tactic => add_wave(edit draft, goal, tactic)) {}
   draft.legs.size > start
-}
-
-// Errands are planned one by one, so an arm may be sent somewhere and then straight on, or back.
-// If no neighbor moves between some of its legs, one leg can do for them all, so long as that
-// leaves out no switch or overshoot that it needs.
-fn without_detours(draft: Draft) -> List<Leg> {
-  var kept = List<Leg?>()
-  var turns = List.filled(draft.places.size, List<Size>())  // Where each arm's legs are in `kept`.
-  for planned in draft.legs {
-    arm = draft.sculpture.arms[planned.arm]
-    var leg = planned, keep = turns[leg.arm].size
-    for index, turn in reverse turns[leg.arm] {
-      edit earlier = kept[turn] else panic("an arm's turn has no leg")
-      neighbor_moved = draft.hazards[leg.arm].any(hazard => {
-        turns[hazard.neighbor.arm].last() is some(latest) and latest > turn
-      })
-
-      if neighbor_moved or earlier.finds_switch() { break }
-      if earlier.from.sent_to(leg.target, arm) == leg.end {
-        leg.from = earlier.from
-        keep = index
-      } else if earlier.target > arm.top() {
-        // That leg is only needed as the overshoot, so it goes no higher.
-        leg.from = earlier.from.sent_to(arm.top(), arm)
-        earlier = Leg { ..earlier, target: arm.top(), end: leg.from }
-        keep = index + 1
-        break
-      }
-    }
-
-    for turn in turns[leg.arm].split_off(keep) { kept[turn] = none }
-    if leg.from.is_at(leg.target) { continue }
-    turns[leg.arm].push(kept.size)
-    kept.push(leg)
-  }
-
-  kept.filter_map(leg => leg)
 }
 
 // Brings some more arms to the goal, and returns false if there were none. It skips the neighbors

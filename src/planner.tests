@@ -522,7 +522,7 @@ test "two arms come down by turns" {
     overshoot a 20
     overshoot b 20
     """)
-    == "a>0 b>0 b>6 a>20 b>20 b>6 a>0 b>0"
+    == "a>0 b>0 b>6 a>20 b>20 b>19 a>0 b>0"
 }
 
 test "with overshoots, no safe sequence of steps could home or pose one more" (seed: u64) {
@@ -580,34 +580,13 @@ test "an arm finds its switch and leaves again, so that a posed one can get back
   expect plan_from(tracker) == "a>39 b>0 b>10 a>50 b>20"
 }
 
-// Sends one arm to its switch and then to each target, and returns the targets that are kept.
-fn kept_targets(targets: [Int]) -> Text {
-  text = "arm a travel 99 near 0 pose 50\novershoot a 20"
+// Whoever sent b to 60 didn't need it there, and a was given up on meanwhile.
+test "an arm goes on if its way is clear once a needless trip is left out" {
+  text = "arm a travel 99 near 0 pose 90\narm b travel 99 near 0 pose 50\ncollide a 5 with b 60\n"
   var draft = Draft.new(Tracker.new(description.parse(text).sculpture))
-  for target in [0] + targets { expect draft.try_send(0, target) }
-  without_detours(draft).map(leg => "{leg.target}").join(" ")
-}
-
-test kept_targets {
-  [70, 50]         => "0 70 50"
-  [50, 70, 60, 50] => "0 70 50"
-  [70, 50, 70, 50] => "0 70 50"
-  [70, 50, 60]     => "0 60"
-  [70, 50, 40]     => "0 40"
-  [70, 50, 90]     => "0 90"
-  [90, 50]         => "0 70 50"
-  [90, 80, 60, 50] => "0 70 50"
-}
-
-test "with its detours left out, an arm ends the same, by legs that join up" (targets: List<u8>) {
-  text = "arm a travel 9 near 0 pose {each(0, 3)}\novershoot a 3"
-  tracker = Tracker.new(description.parse(text).sculpture)
-  var draft = Draft.new(tracker), replayed = Draft.new(tracker)
-  for target in targets { expect draft.try_send(0, target % 10) }
-
-  legs = without_detours(draft)
-  for leg in legs { expect replayed.try_send(0, leg.target) }
-  expect replayed.legs == legs and replayed.places == draft.places and legs.size <= 3
+  expect draft.try_send(0, 0) and draft.try_send(1, 0) and draft.try_send(1, 60)
+  tidy_up(edit draft)
+  expect draft.has_arrived(0, :pose)
 }
 
 // A slow, plain model of a plan that's carried out. It's none if some move isn't clear.

@@ -1,0 +1,177 @@
+// Leaves out the trips that nobody needs, and cuts the others as short as they can be.
+//
+// Errands are planned one by one, and a nudge doesn't know what comes next, so a draft has detours.
+// This changes one arm's route at a time, and only where every other move stays clear in its turn.
+import ./draft { Draft, Place }
+import ./sculpture { ArmId, Hazard }
+import ./span { Position, Span }
+
+// Where one of an arm's legs leaves it. The draft's first leg has turn 1, so an arm starts at 0.
+data Visit { turn: Size, range: Span }
+
+type Route = List<Visit>
+
+// Every arm that the draft homes or poses is still homed or posed afterward.
+pub fn trim(edit draft: Draft) {
+  ends_posed = List.filled_by(draft.places.size, arm => draft.has_arrived(arm, :pose))
+  legs = copy draft.legs
+  draft.undo_from(0)
+
+  var routes: List<Route> = draft.places.map(place => [Visit { turn: 0, range: place.range }])
+  for at, leg in legs {
+    routes[leg.arm].push(Visit { turn: at + 1, range: leg.end.range })
+  }
+
+  // A shorter route may leave a neighbor's trip with no purpose. Routes only shrink, so this ends.
+  var to_trim = Deque.of(List.filled_by(routes.size, arm => ArmId(arm)))
+  var is_queued = List.filled(routes.size, true)
+  while to_trim.pop_front() is some(arm) {
+    is_queued[arm] = false
+    trimmer = Trimmer {
+      draft,
+      routes,
+      arm,
+      hazards: draft.hazards[arm].chunks_by(hazard => hazard.neighbor.arm),
+      ends_posed: ends_posed[arm],
+    }
+
+    route = trimmer.shorter_route() else continue
+    routes[arm] = route
+    for other in [arm] + draft.hazards[arm].map(hazard => hazard.neighbor.arm) {
+      if not replace(edit is_queued[other], true) { to_trim.push_back(other) }
+    }
+  }
+
+  var visits = List<(ArmId, Visit)>()
+  for arm, route in routes { visits.extend(route[1..].map(visit => (arm, visit))) }
+  for (arm, visit) in visits.sorted_by(((_, visit)) => visit.turn) {
+    if not draft.try_send(arm, visit.range.low) { panic("a trimmed route is blocked") }
+  }
+}
+
+// One arm's view of the routes. The draft has no legs, so it's where the arms start.
+data Trimmer {
+  draft: read Draft,
+  routes: [Route],
+  arm: ArmId,
+  hazards: List<[Hazard]>,  // The hazards in each run have the same neighbor.
+  ends_posed: Bool,
+}
+
+// Visits that can take the place of some others.
+data Shortcut { replaced: Size, visits: List<Visit> }
+
+// Returns none if no trip can be left out or cut shorter.
+fn Trimmer.shorter_route(self) -> Route? {
+  var route = copy @routes[@arm], place = @draft.places[@arm], at = 1, is_shorter = false
+  while at < route.size {
+    if @shortcut(place, route[at..]) is some(Shortcut { replaced, visits }) {
+      route.replace_range(at, at + replaced, visits)
+      is_shorter = true
+    } else {
+      place = @sent(place, route[at].range.low)
+      at += 1
+    }
+  }
+
+  if is_shorter { route } else { none }
+}
+
+// Looks for somewhere to wait that's short of the first visit, from which the arm can go straight
+// on to one of the later ones.
+fn Trimmer.shortcut(self, from: Place, rest: [Visit]) -> Shortcut? {
+  trip = rest[0]
+  if rest.size == 1 and @ends_posed { return none }
+
+  var waits = @places_short_of(from, trip.range.low)
+  for at, skipped in rest {
+    if skipped.range.low == 0 and not from.is_homed { return none }
+
+    next = rest.get(at + 1)
+    closed = @closed_zones(skipped.turn, next?.turn else Size.largest())
+    waits.retain(wait => is_clear(wait.range, closed))
+    nearest = try waits.first()
+    rejoined = next else {
+      if @ends_posed { return none }
+      return Shortcut { replaced: rest.size, visits: visits_to(from, nearest, trip.turn) }
+    }
+
+    closed_then = @closed_zones(rejoined.turn, rejoined.turn)
+    must_line_up = @ends_posed and from.is_homed and only_goes_down(rest[at + 1..])
+    ways = waits.filter_map(wait => {
+      onward = try @way_on(wait, rejoined, closed_then, must_line_up)
+
+      // An overshoot isn't a trip to make room, so it isn't put off.
+      if onward.size > 1 and trip.range.low == @top() { return none }
+      visits_to(from, wait, trip.turn) + onward
+    })
+
+    if ways.min_by(way => way.size) is some(visits) { return Shortcut { replaced: at + 2, visits } }
+  }
+
+  none
+}
+
+// Where the arm is, and then its stops on the way to the target, with the nearest first.
+fn Trimmer.places_short_of(self, from: Place, target: Position) -> List<Place> {
+  [from] + @draft.stops_on_the_way(@arm, from, target).map(stop => @sent(from, stop))
+}
+
+// The way from a wait to a later visit, or none if it isn't clear. If the arm only comes down to
+// its pose from there, it has to have made its overshoot.
+fn Trimmer.way_on(
+  self,
+  wait: Place,
+  to: Visit,
+  closed: [Span],
+  must_line_up: Bool,
+) -> List<Visit>? {
+  target = to.range.low
+  sweep = wait.sweep_to(target)
+  if must_line_up and not @sent(wait, target).is_lined_up {
+    top = Span.at(@top())
+    if not is_clear(sweep.joined_with(top), closed) { return none }
+    return [Visit { turn: to.turn, range: top }, to]
+  }
+
+  if wait.is_at(target) { [] } else if is_clear(sweep, closed) { [to] } else { none }
+}
+
+// The arm's zones that a neighbor closes at some time from one turn to another.
+fn Trimmer.closed_zones(self, first_turn: Size, last_turn: Size) -> List<Span> {
+  var closed = List<Span>()
+  for run in @hazards {
+    swept = swept_in(@routes[run[0].neighbor.arm], first_turn, last_turn)
+    for hazard in run {
+      if swept.overlaps(hazard.neighbor.span) { closed.push(hazard.own) }
+    }
+  }
+
+  closed
+}
+
+fn Trimmer.sent(self, place: Place, target: Position) -> Place {
+  place.sent_to(target, @draft.sculpture.arms[@arm])
+}
+
+fn Trimmer.top(self) -> Position { @draft.sculpture.arms[@arm].top() }
+
+// Everywhere that an arm on this route might be from one turn to another.
+fn swept_in(route: [Visit], first_turn: Size, last_turn: Size) -> Span {
+  start = route.partition_point(visit => visit.turn < first_turn)
+  var swept = route[start - 1].range
+  for visit in route[start..] {
+    if visit.turn > last_turn { break }
+    swept = swept.joined_with(visit.range)
+  }
+
+  swept
+}
+
+fn visits_to(from: Place, wait: Place, turn: Size) -> List<Visit> {
+  if wait == from { [] } else { [Visit { turn, range: wait.range }] }
+}
+
+fn only_goes_down(visits: [Visit]) -> Bool { visits.is_sorted_by(visit => -visit.range.low) }
+
+fn is_clear(sweep: Span, closed: [Span]) -> Bool { not closed.any(zone => zone.overlaps(sweep)) }
