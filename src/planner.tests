@@ -392,43 +392,17 @@ fn count_left_out(sculpture: Sculpture) -> Int {
   var draft = Draft.new(tracker)
   for leg in legs { expect draft.try_send(leg.arm, leg.target) }
 
-  // The only excuse is that the search ran out of tries.
-  for goal in Goal.all {
-    for arm in 0..sculpture.arms.size {
-      if not is_pending(draft, arm, goal) { continue }
-      var retried = copy draft
-      expect not attempt(edit retried, arm, goal, :nudge)
-      expect search.carry_out(edit retried, errand_for(draft, arm, goal), :long) != :no_way
-    }
-  }
-
   sculpture.arms.size - posed_arms(sculpture, after_plan(tracker, legs)).size
 }
 
-// The seeds are fixed so that the count can be. It's what the search's limit costs today.
-test "in crowded sculptures that have a way, only the search's limit leaves an arm out" {
+// The seeds are fixed because the search has a limit, so some rare sculpture must be beyond it.
+test "in crowded sculptures that have a way, no arm is left out" {
   set_time_limit(120s)
-  (arm_count, reach, most_left_out) = each((4, 3, 0), (8, 7, 0), (40, 1, 0), (40, 2, 1))
-  var left_out = 0
-  for seed in 0..25 {
+  (arm_count, reach, count) = each((4, 3, 25), (6, 5, 300), (8, 7, 25), (40, 1, 25), (40, 2, 25))
+  for seed in 0..count {
     var rng = random.new(seed)
-    left_out += count_left_out(samples.solvable_sculpture(edit rng, arm_count, travel: 12, reach))
+    expect count_left_out(samples.solvable_sculpture(edit rng, arm_count, travel: 12, reach)) == 0
   }
-
-  expect left_out <= most_left_out
-}
-
-test "in small crowded sculptures, it seldom does" {
-  set_time_limit(120s)
-  var left_out = 0
-  for seed in 0..300 {
-    var rng = random.new(seed)
-    left_out += count_left_out(
-      samples.solvable_sculpture(edit rng, arm_count: 6, travel: 12, reach: 5)
-    )
-  }
-
-  expect left_out <= 5
 }
 
 test "arms that have to stay close are all posed, however many turns it takes" (seed: u64) {
