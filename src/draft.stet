@@ -84,11 +84,38 @@ pub fn Draft.blockers(self, arm: ArmId, sweep: Span) -> List<ArmId> {
   blockers
 }
 
+// How far an arm can go each way before it meets a neighbor. If it might be touching one, not even
+// its own range fits.
+pub data Room { low: Int, high: Int, below: ArmId? = none, above: ArmId? = none }
+
+pub fn Room.fits(self, sweep: Span) -> Bool { @low <= sweep.low and sweep.high <= @high }
+
+// The room that an arm would have if the arms were at these places.
+pub fn Draft.room(self, arm: ArmId, places: [Place]) -> Room {
+  var room = Room { low: 0, high: @sculpture.arms[arm].travel }
+  for hazard in @hazards[arm] {
+    Hazard { own, neighbor } = hazard
+    if not places[neighbor.arm].range.overlaps(neighbor.span) { continue }
+    if own.high < places[arm].range.low {
+      if own.high >= room.low {
+        room = Room { ..room, low: own.high + 1, below: neighbor.arm }
+      }
+    } else if own.low <= room.high {
+      room = Room { ..room, high: own.low - 1, above: neighbor.arm }
+    }
+  }
+
+  room
+}
+
 // Adds a leg if the way is clear, and returns whether the arm is now at its target.
 pub fn Draft.try_send(edit self, arm: ArmId, target: Position) -> Bool {
   from = @places[arm]
   if from.is_at(target) { return true }
-  if not (@is_movable[arm] and @blockers(arm, from.sweep_to(target)).is_empty()) { return false }
+  if not @is_movable[arm] { return false }
+
+  sweep = from.sweep_to(target)
+  if @hazards[arm].any(hazard => @is_hit(hazard, sweep)) { return false }
 
   end = from.sent_to(target, @sculpture.arms[arm])
   @legs.push(Leg { arm, from, target, end })

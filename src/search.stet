@@ -3,7 +3,7 @@
 // That grows exponentially, so it starts with the errand's arm alone, and only lets more arms move
 // if they got in the way. If none did, there's no way at all.
 import ./draft { Draft, Errand, Place }
-import ./sculpture { ArmId }
+import ./sculpture { ArmId, Hazard }
 import ./span { Position }
 
 // How many legs to consider for one errand before giving up. With a few dozen hazards for each arm,
@@ -68,11 +68,16 @@ fn explore(
 
     end = draft.legs.size
     for arm in group {
+      room = draft.room(arm, draft.places)
+      strangers = strangers_to(draft, arm, group, others)
       for stop in draft.stops(arm) {
         tries_left -= 1
-        if not draft.try_send(arm, stop) {
-          for blocker in draft.blockers(arm, draft.places[arm].sweep_to(stop)) {
-            if draft.is_movable[blocker] and not group.has(blocker) { others.push_unique(blocker) }
+        if draft.places[arm].is_at(stop) { continue }
+
+        sweep = draft.places[arm].sweep_to(stop)
+        if not (room.fits(sweep) and draft.try_send(arm, stop)) {
+          for hazard in strangers {
+            if hazard.own.overlaps(sweep) { others.push_unique(hazard.neighbor.arm) }
           }
         } else if seen.add(arrangement(draft, group)) {
           rank = if effort.is_greedy { steps_left(draft, errand, group) } else { 0 }
@@ -87,6 +92,16 @@ fn explore(
   }
 
   :blocked_by(others)
+}
+
+// The hazards where the arm would now meet a neighbor that's new to the search, and could move.
+fn strangers_to(draft: Draft, arm: ArmId, group: [ArmId], others: [ArmId]) -> List<Hazard> {
+  draft.hazards[arm].filter(hazard => {
+    neighbor = hazard.neighbor.arm
+    draft.places[neighbor].range.overlaps(hazard.neighbor.span)
+      and draft.is_movable[neighbor]
+      and not (group.has(neighbor) or others.has(neighbor))
+  })
 }
 
 fn steps_left(draft: Draft, errand: Errand, group: [ArmId]) -> Int {
