@@ -1,10 +1,7 @@
 # Notes
 
 ## Open questions
-- **What should happen if an overshoot goes past the end of the arm's travel?** The ticket sets no
-  upper limit, but rule 4 forbids the move, and rule 9 forbids a shorter one. The arm could never be
-  posed, so the line is refused with exit code 2, as a pose past the end is. The other choice is to
-  wake the rest, and report that arm as needing a hand every time.
+None.
 
 ## Rules that must always hold
 1. My arms never hit each other: a move starts only if its whole sweep is clear of every position
@@ -24,7 +21,7 @@
 9. An arm with an overshoot is reported in the opening pose only if, after finding its switch, it
    came down to the pose from at least that far above without turning back, and hasn't moved since.
 10. A sculpture with no `overshoot` lines wakes as it did before there were any, apart from rules 11
-    and 12, and the trips that README.md says are left out or cut shorter.
+    and 12, the deep search, and the trips that are left out or cut shorter (README.md).
 11. Every pause warns me of each arm that stopped answering and isn't fixed.
 12. An arm that a pause reports as posed is posed in the next report too, unless I put it, or a new
     fault or a signal comes. It only leaves its pose if the run will bring it back.
@@ -35,12 +32,10 @@
 - A stalled motor may have lost steps, so its arm's range is the whole sweep of the move that
   stalled. It isn't tried again until it's fixed.
 - An arm that stops answering is reported as needing a hand, and not as stalled.
-- Planning as a whole has no time limit, and the arms stand still meanwhile. Forty arms with 38,000
-  `collide` lines can take a minute, at the start and again after each fault or `go`.
-- The search for arms that have to take turns gives up on an arm after 200,000 trial legs. In a
-  crowded sculpture, even a small one, an arm may then need a hand although a way exists. An arm
-  that it couldn't home is tried again once the others are posed, but with only 2,000 trial legs.
-- A chain of nudges, each making room for the last, is at most 1,000 arms long.
+- Planning as a whole has no time limit, and the arms stand still meanwhile. Only its deep search
+  has one (README.md). Thousands of `collide` lines for one arm can make a plan take a minute.
+- The deep search takes no arm's pose away. It only homes or poses another if the posed ones get
+  back.
 - A motor counts as silent once a move has taken twice its expected time, and one more second.
 - After a fault, no move starts until those under way have ended and there's a new plan.
 - If a motor's reply contradicts its arm's range, as when a switch closes too early, the arm is

@@ -42,6 +42,23 @@ pub fn Leg.finds_switch(self) -> Bool { @target == 0 and not @from.is_homed }
 
 pub type Goal = switch | pose
 
+// An arm that has found its switch needn't stay there.
+pub fn Place.has_reached(self, goal: Goal, arm: Arm) -> Bool {
+  match goal {
+    :switch => @is_homed
+    :pose => @is_lined_up and @is_at(arm.pose)
+  }
+}
+
+// How far the arm has to go if nothing is in its way.
+pub fn Place.steps_to(self, goal: Goal, arm: Arm) -> Int {
+  match goal {
+    :switch => @range.low
+    :pose if @is_lined_up => @range.low - arm.pose
+    :pose => (arm.top() - @range.low).abs() + arm.overshoot
+  }
+}
+
 // The job of bringing one arm to its goal. Any other arm that has a goal is there already, and has
 // to go back if it steps aside.
 pub data Errand { arm: ArmId, goals: List<Goal?> }
@@ -181,13 +198,8 @@ pub fn Draft.way_to(self, arm: ArmId, goal: Goal) -> Span {
   @places[arm].sweep_to(@next_target(arm, goal)).joined_with(Span.at(@last_target(arm, goal)))
 }
 
-// An arm that has found its switch needn't stay there.
 pub fn Draft.has_arrived(self, arm: ArmId, goal: Goal) -> Bool {
-  place = @places[arm]
-  match goal {
-    :switch => place.is_homed
-    :pose => place.is_lined_up and place.is_at(@sculpture.arms[arm].pose)
-  }
+  @places[arm].has_reached(goal, @sculpture.arms[arm])
 }
 
 // Returns none if the arm has no goal in this errand, or has arrived.

@@ -69,36 +69,6 @@ test "the report says what became of each arm, and why" with scenarios {
   })
 }
 
-// There is a way for f, but the search gives up before it finds it.
-test "a way that wasn't found isn't called impossible" with scenarios {
-  input = """
-    arm a travel 12 near 11..12 pose 0
-    arm b travel 12 near 5..7   pose 9
-    arm c travel 12 near 2      pose 9
-    arm d travel 12 near 5..8   pose 4
-    arm e travel 12 near 4      pose 5
-    arm f travel 12 near 2..4   pose 11
-    collide d 1 with b 0..4
-    collide d 8..11 with f 5..8
-    collide d 3..5 with b 11..12
-    collide e 6..7 with c 6..8
-    collide c 8..11 with e 1
-    collide b 12 with f 7..12
-    collide c 5..8 with f 8..10
-    collide e 3 with f 10..11
-    collide f 3..4 with c 6
-    collide d 1..7 with a 3..7
-    collide e 2..8 with b 11..12
-    collide a 2..8 with c 7..9
-    collide b 8..11 with f 0
-    collide f 6..7 with d 0..3
-    collide a 0..2 with f 4..9
-    """
-  with_tool(() => {
-    expect run_command("- -q", input: input).stdout.ends_with("found no way past a to its pose\n")
-  })
-}
-
 test "an arm can stall when its pose is as far as a motor can count" with scenarios {
   input = """
     arm a travel 4294967295 near 0 pose 4294967295

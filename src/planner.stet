@@ -6,6 +6,7 @@
 // Any safe leg can be undone by another, so bringing one arm to its goal never strands the rest.
 // The exception is an arm that has made its overshoot, and whose way back up has since been
 // blocked.
+import ./deep_search
 import ./draft { Draft, Errand, Goal, Leg }
 import ./nudging
 import ./sculpture { ArmId }
@@ -27,9 +28,12 @@ table Tactic         | waits_its_turn: Bool {
 
 const quick_tactics = Tactic.all.filter(tactic => tactic is not :long_search)
 
+// All the deep searches of one plan share this much work, which takes about five seconds.
+pub const deep_work = 3_000_000_000
+
 // The promised arms are those that the last pause reported as posed. Each that's in its pose is
 // there again at the end of the plan, whatever that costs the others.
-pub fn plan(tracker: Tracker, promised: [ArmId]) -> List<Leg> {
+pub fn plan(tracker: Tracker, promised: [ArmId], max_work: Int = deep_work) -> List<Leg> {
   // It takes fewer legs to home all the arms before any goes back, so that's tried first.
   var draft = Draft.new(tracker)
   home_and_pose(edit draft)
@@ -39,8 +43,46 @@ pub fn plan(tracker: Tracker, promised: [ArmId]) -> List<Leg> {
     home_and_pose(edit draft)
   }
 
+  try_harder(edit draft, max_work)
   tidy_up(edit draft)
   draft.legs
+}
+
+// This comes last, so it costs nothing if every arm is posed, and it takes no arm's pose away.
+fn try_harder(edit draft: Draft, max_work: Int) {
+  draft.promised = List.filled_by(draft.places.size, arm => ArmId(arm))
+
+  var work_left = max_work / 2
+  if search_deeply(edit draft, :switch, edit work_left) {
+    _ = pursue(edit draft, :pose, quick_tactics)
+  }
+
+  work_left += max_work / 2
+  _ = search_deeply(edit draft, :pose, edit work_left)
+}
+
+// Returns false if it brought no arm to the goal. The arms take turns, with a little of the work at
+// first, so that those that have no way can't use it all up.
+fn search_deeply(edit draft: Draft, goal: Goal, edit work_left: Int) -> Bool {
+  start = draft.legs.size
+  var stuck = List.filled_by(draft.places.size, arm => ArmId(arm))
+  for parts in [1024, 256, 64, 16, 4, 1] {
+    stuck.retain(arm => is_pending(draft, arm, goal))
+    var given_up = List<ArmId>()
+    for turn, arm in stuck {
+      if not is_pending(draft, arm, goal) { continue }
+
+      var share = work_left / parts / (if parts == 1 { stuck.size - turn } else { stuck.size })
+      work_left -= share
+      verdict = deep_search.carry_out(edit draft, errand_for(draft, arm, goal), edit share)
+      work_left += share
+      if verdict is :gave_up { given_up.push(arm) }
+    }
+
+    stuck = given_up
+  }
+
+  draft.legs.size > start
 }
 
 // Leaving out a trip may clear the way for an arm that the search gave up on.

@@ -1,15 +1,18 @@
 import random { Rng }
 import ./description
+import ./report
 import ./samples
 import ./sculpture { Arm, Sculpture }
 import ./span { Span }
 import ./tracker { Reply, Track }
 
 // The plan for a sculpture, with a word such as "a>0" for each leg.
-fn plan_for(text: Str) -> Text { plan_from(Tracker.new(description.parse(text).sculpture)) }
+fn plan_for(text: Str, max_work: Int = deep_work) -> Text {
+  plan_from(Tracker.new(description.parse(text).sculpture), max_work)
+}
 
-fn plan_from(tracker: Tracker) -> Text {
-  legs = plan(tracker, tracker.posed_arms())
+fn plan_from(tracker: Tracker, max_work: Int = deep_work) -> Text {
+  legs = plan(tracker, tracker.posed_arms(), max_work)
   legs.map(leg => "{tracker.sculpture.arms[leg.arm].name}>{leg.target}").join(" ")
 }
 
@@ -99,8 +102,8 @@ fn row_of(count: Int) -> Text {
 }
 
 test "a chain of nudges that's too long is given up" {
-  expect plan_for(row_of(1000)).contains("a0>50")
-  expect not plan_for(row_of(1001)).contains("a0>50")
+  expect plan_for(row_of(1000), max_work: 0).contains("a0>50")
+  expect not plan_for(row_of(1001), max_work: 0).contains("a0>50")
 }
 
 test "a nudge passes down a row of forty, and back" {
@@ -165,29 +168,32 @@ test "a short way is found although several arms have to make room" {
 
 // The search gives up on homing d. Its way is clear once the others are posed.
 test "an arm that was given up on is tried again after the others have moved" {
-  legs = plan_for("""
-    arm a travel 12 near 7 pose 0
-    arm b travel 12 near 6..8 pose 10
-    arm c travel 12 near 9..12 pose 8
-    arm d travel 12 near 8..11 pose 0
-    arm e travel 12 near 3..6 pose 5
-    arm f travel 12 near 6..8 pose 0
-    arm g travel 12 near 6..9 pose 7
-    collide g 7..11 with c 1..2
-    collide b 2 with d 2..5
-    collide a 9..10 with b 1..3
-    collide e 9..11 with d 1..4
-    collide b 2 with a 0..3
-    collide a 1..6 with g 7..10
-    collide g 0..2 with d 1..4
-    collide c 0..6 with d 0..6
-    collide b 2..5 with f 8..11
-    collide b 12 with c 7..11
-    collide d 2..3 with b 0..6
-    collide e 0 with d 3..5
-    collide d 3..5 with g 3..6
-    collide d 0..5 with a 5..9
-    """)
+  legs = plan_for(
+    """
+      arm a travel 12 near 7 pose 0
+      arm b travel 12 near 6..8 pose 10
+      arm c travel 12 near 9..12 pose 8
+      arm d travel 12 near 8..11 pose 0
+      arm e travel 12 near 3..6 pose 5
+      arm f travel 12 near 6..8 pose 0
+      arm g travel 12 near 6..9 pose 7
+      collide g 7..11 with c 1..2
+      collide b 2 with d 2..5
+      collide a 9..10 with b 1..3
+      collide e 9..11 with d 1..4
+      collide b 2 with a 0..3
+      collide a 1..6 with g 7..10
+      collide g 0..2 with d 1..4
+      collide c 0..6 with d 0..6
+      collide b 2..5 with f 8..11
+      collide b 12 with c 7..11
+      collide d 2..3 with b 0..6
+      collide e 0 with d 3..5
+      collide d 3..5 with g 3..6
+      collide d 0..5 with a 5..9
+      """,
+    max_work: 0,
+  )
   expect legs.ends_with(" d>0")
 }
 
@@ -324,10 +330,14 @@ fn after_plan(tracker: Tracker, legs: [Leg]) -> List<Belief> {
 
 // A sequence only counts if it leaves the promised arms posed.
 fn expect_nothing_missed(tracker: Tracker, promised: [ArmId] = []) {
+  expect_best(tracker, promised, plan(tracker, promised))
+}
+
+fn expect_best(tracker: Tracker, promised: [ArmId], legs: [Leg]) {
   sculpture = tracker.sculpture
   possible = every_arrangement(tracker)
 
-  planned = after_plan(tracker, plan(tracker, promised))
+  planned = after_plan(tracker, legs)
   expect possible.has(planned)
   posed = posed_arms(sculpture, planned)
   expect promised.all(arm => posed.has(arm))
@@ -413,8 +423,8 @@ test "arms that have to stay close are all posed, however many turns it takes" (
 }
 
 // What's known once the plan has been carried out with no faults.
-fn carried_out(take tracker: Tracker) -> Tracker {
-  for leg in plan(tracker, promised: []) {
+fn carried_out(take tracker: Tracker, max_work: Int = deep_work) -> Tracker {
+  for leg in plan(tracker, [], max_work) {
     steps = if leg.finds_switch() {
       -leg.from.range.high - 1
     } else {
@@ -619,4 +629,67 @@ test "no trip could be left out or cut shorter, before help or after it" (seed: 
   _ = tracker.fix(arm)
   expect tracker.put(arm, samples.random_span(edit rng, sculpture.arms[arm].travel, max_width: 2))
   expect_no_needless_trip(tracker)
+}
+
+// There is a way for f, but only the deep search finds it.
+const hard_six = """
+  arm a travel 12 near 11..12 pose 0
+  arm b travel 12 near 5..7   pose 9
+  arm c travel 12 near 2      pose 9
+  arm d travel 12 near 5..8   pose 4
+  arm e travel 12 near 4      pose 5
+  arm f travel 12 near 2..4   pose 11
+  collide d 1 with b 0..4
+  collide d 8..11 with f 5..8
+  collide d 3..5 with b 11..12
+  collide e 6..7 with c 6..8
+  collide c 8..11 with e 1
+  collide b 12 with f 7..12
+  collide c 5..8 with f 8..10
+  collide e 3 with f 10..11
+  collide f 3..4 with c 6
+  collide d 1..7 with a 3..7
+  collide e 2..8 with b 11..12
+  collide a 2..8 with c 7..9
+  collide b 8..11 with f 0
+  collide f 6..7 with d 0..3
+  collide a 0..2 with f 4..9
+  """
+
+test "a way that wasn't found isn't called impossible" {
+  tracker = Tracker.new(description.parse(hard_six).sculpture)
+  reported = report.text(carried_out(tracker, max_work: 0), was_interrupted: false)
+  expect reported.ends_with("found no way past a to its pose\n")
+  expect report.is_all_posed(carried_out(tracker))
+}
+
+// Each of the row's arms could use all of the work, and they come first.
+test "arms that have no way leave work for one that has, and keep their own poses" {
+  set_time_limit(120s)
+  var rng = random.new(3)
+  row = samples.description_of(samples.linked_row(edit rng, arm_count: 12, band_count: 20))
+  var tracker = Tracker.new(description.parse(row + hard_six).sculpture)
+  expect tracker.start(6, -1)
+  tracker.finish(6, :stalled)
+
+  before = carried_out(tracker, max_work: 0).posed_arms()
+  expect before.size < 16
+  expect carried_out(tracker, max_work: deep_work / 40).posed_arms() == before + [17]
+}
+
+test "the deep search alone misses nothing that the slow model finds" (seed: u64) {
+  set_time_limit(120s)
+  var rng = random.new(seed)
+  plain = each(
+    samples.random_sculpture(edit rng, arm_count: 3, travel: 7),
+    samples.solvable_sculpture(edit rng, arm_count: 3, travel: 6, reach: 2),
+  )
+  tracker = each(
+    partway_through(edit rng, plain),
+    Tracker.new(samples.with_overshoots(edit rng, plain, share: 0.7)),
+  )
+
+  var draft = Draft.new(tracker), work_left = deep_work
+  for goal in Goal.all { _ = search_deeply(edit draft, goal, edit work_left) }
+  expect_best(tracker, [], draft.legs)
 }

@@ -14,7 +14,7 @@ pub table Effort | max_tries: Int | is_greedy: Bool {
   long           | 200_000        | true
 }
 
-type Route = List<(ArmId, Position)>
+pub type Route = List<(ArmId, Position)>
 
 pub type Verdict = found | no_way | gave_up
 
@@ -34,7 +34,7 @@ pub fn carry_out(edit draft: Draft, errand: Errand, effort: Effort) -> Verdict {
 }
 
 // Whether a faulty arm is in the way. The search could use all of its tries to find that out.
-fn is_walled_off(draft: Draft, errand: Errand) -> Bool {
+pub fn is_walled_off(draft: Draft, errand: Errand) -> Bool {
   goal = draft.unmet_goal(errand, errand.arm) else return false
   sweep = draft.way_to(errand.arm, goal)
   draft.blockers(errand.arm, sweep).any(blocker => not draft.is_movable[blocker])
@@ -107,14 +107,13 @@ fn strangers_to(draft: Draft, arm: ArmId, group: [ArmId], others: [ArmId]) -> Li
 fn steps_left(draft: Draft, errand: Errand, group: [ArmId]) -> Int {
   group.sum(arm => {
     goal = draft.unmet_goal(errand, arm) else return 0
-    next = draft.next_target(arm, goal)
-    (next - draft.places[arm].range.low).abs() + next - draft.last_target(arm, goal)
+    draft.places[arm].steps_to(goal, draft.sculpture.arms[arm])
   })
 }
 
 fn arrangement(draft: Draft, group: [ArmId]) -> List<Place> { group.map(arm => draft.places[arm]) }
 
-fn follow(edit draft: Draft, route: Route) {
+pub fn follow(edit draft: Draft, route: Route) {
   for (arm, stop) in route {
     if not draft.try_send(arm, stop) { panic("a route that was clear is blocked") }
   }

@@ -100,9 +100,24 @@ expect_exit 0 "$PROGRAM" heap --hands --stride 4294967295 --speed 92233720368547
 expect_text out 'Help a999: holds up 1'
 expect_text out 'In the opening pose: 1000 of 1000'
 
+# Forty arms have to stay close, and the middle one stalls at once. So none of them has a way, and
+# the deep search uses all of its work. It's given several times as long as that should take.
+awk 'BEGIN {
+  for (i = 0; i < 40; i++) print "arm a" i " travel 999 near 900 pose 500"
+  for (i = 1; i < 40; i++) for (low = 0; low < 970; low += 10) {
+    print "collide a" i - 1 " " low ".." low + 9 " with a" i " " low + 30 "..999"
+    print "collide a" i " " low ".." low + 9 " with a" i - 1 " " low + 30 "..999"
+  }
+  print "simulate a20 stalling after 0"
+}' > linked
+started=$(date +%s)
+expect_exit 1 "$PROGRAM" linked --speed 1000000 --quiet
+expect_text out 'Need a helping hand: 39 of 40'
+[ $(($(date +%s) - started)) -lt 60 ] || { echo 'the search went on for too long'; exit 1; }
+
 # The next three stop the program with SIGTERM, since a job in the background ignores Ctrl-C.
 
-# Forty arms with 38,000 collide lines take about a minute to plan. The free one would move first.
+# Forty arms with 38,000 collide lines take several seconds to plan. The free one would move first.
 awk 'BEGIN {
   print "arm free travel 99 near 50 pose 0"
   for (i = 0; i < 40; i++) print "arm a" i " travel 1000 near 0 pose " (i < 39 ? 1000 : 0)
