@@ -1,7 +1,7 @@
 // Clears an arm's way by nudging its neighbors aside, which may nudge their own neighbors in turn.
 // It's quick even on a long chain of arms, but can miss a way that needs them to take turns.
-import ./draft { Draft, Errand }
-import ./sculpture { ArmId }
+import ./draft { Draft, Errand, Place }
+import ./sculpture { ArmId, Hazard }
 import ./span { Position, Span }
 
 // How many nudges may wait on each other. Without a limit, they could use up the stack.
@@ -95,13 +95,20 @@ fn ways_aside(draft: Draft, blocker: ArmId, arm: ArmId, sweep: Span) -> List<Pos
     hazard.neighbor.arm == arm and hazard.neighbor.span.overlaps(sweep)
   })
 
-  clear = draft.stops(blocker).filter(stop => {
-    not crossed.any(hazard => hazard.own.overlaps(place.range_at(stop)))
-  })
-
+  stops = draft.stops(blocker)
   here = place.range.low
   var ways = List<Position>()
-  if clear.last_where(stop => stop <= here) is some(below) { ways.push(below) }
-  if clear.first_where(stop => stop > here) is some(above) { ways.push(above) }
+  if stops.last_where(stop => stop <= here and is_clear(crossed, place, stop)) is some(below) {
+    ways.push(below)
+  }
+
+  if stops.first_where(stop => stop > here and is_clear(crossed, place, stop)) is some(above) {
+    ways.push(above)
+  }
+
   ways.sorted_by(stop => (stop - here).abs())
+}
+
+fn is_clear(crossed: [Hazard], place: Place, stop: Position) -> Bool {
+  not crossed.any(hazard => hazard.own.overlaps(place.range_at(stop)))
 }

@@ -22,6 +22,8 @@ pub fn trim(edit draft: Draft) {
     routes[leg.arm].push(Visit { turn: at + 1, range: leg.end.range })
   }
 
+  hazards = draft.hazards.map(own => own.sorted_by(hazard => (hazard.neighbor.arm, hazard.own.low)))
+
   // A shorter route may leave a neighbor's trip with no purpose. Routes only shrink, so this ends.
   var to_trim = Deque.of(List.filled_by(routes.size, arm => ArmId(arm)))
   var is_queued = List.filled(routes.size, true)
@@ -31,7 +33,7 @@ pub fn trim(edit draft: Draft) {
       draft,
       routes,
       arm,
-      hazards: draft.hazards[arm].chunks_by(hazard => hazard.neighbor.arm),
+      hazards: hazards[arm].chunks_by(hazard => hazard.neighbor.arm),
       ends_posed: ends_posed[arm],
     }
 
@@ -54,7 +56,7 @@ data Trimmer {
   draft: read Draft,
   routes: [Route],
   arm: ArmId,
-  hazards: List<[Hazard]>,  // The hazards in each run have the same neighbor.
+  hazards: List<[Hazard]>,  // A run for each neighbor, from the lowest zone up.
   ends_posed: Bool,
 }
 
@@ -143,11 +145,20 @@ fn Trimmer.closed_zones(self, first_turn: Size, last_turn: Size) -> List<Span> {
   for run in @hazards {
     swept = swept_in(@routes[run[0].neighbor.arm], first_turn, last_turn)
     for hazard in run {
-      if swept.overlaps(hazard.neighbor.span) { closed.push(hazard.own) }
+      if swept.overlaps(hazard.neighbor.span) { add_zone(edit closed, hazard.own) }
     }
   }
 
   closed
+}
+
+// Zones that meet are joined, since each is checked against many stops.
+fn add_zone(edit zones: List<Span>, zone: Span) {
+  if edit zones.last() is some(last) and last.low <= zone.low <= last.high + 1 {
+    last = last.joined_with(zone)
+  } else {
+    zones.push(zone)
+  }
 }
 
 fn Trimmer.sent(self, place: Place, target: Position) -> Place {
