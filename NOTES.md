@@ -34,6 +34,8 @@ None.
 - An arm that stops answering is reported as needing a hand, and not as stalled.
 - Planning as a whole has no time limit, and the arms stand still meanwhile. Only its deep search
   has one (README.md). Thousands of `collide` lines for one arm can make a plan take a minute.
+- A chain of nudges, each making room for the last, is at most 1,000 arms long. A longer one is left
+  to the searches.
 - The deep search takes no arm's pose away. It only homes or poses another if the posed ones get
   back.
 - A motor counts as silent once a move has taken twice its expected time, and one more second.

@@ -129,7 +129,7 @@ awk 'BEGIN {
 }' > tangle
 stop_while_planning() {
   "$PROGRAM" tangle --quiet &
-  sleep 2
+  sleep 1
   kill $!
   wait $!
 }
