@@ -1,9 +1,8 @@
 import random { Rng }
-import ./description
 import ./draft { Draft }
 import ./planner
 import ./report
-import ./samples
+import ./samples { tracker_for }
 import ./sculpture { Arm, Sculpture }
 
 // Returns false if no plan was needed.
@@ -14,7 +13,7 @@ fn Conductor.plan(edit self, promised: [ArmId] = []) -> Bool {
 }
 
 fn conductor_for(text: Str, stride: Stride) -> Conductor {
-  var conductor = Conductor.new(Tracker.new(description.parse(text).sculpture), stride)
+  var conductor = Conductor.new(tracker_for(text), stride)
   expect conductor.plan()
   conductor
 }

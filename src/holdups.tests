@@ -1,19 +1,7 @@
 import random
-import ./description
-import ./motors { Motors }
+import ./description { Description }
 import ./samples
-import ./sculpture { Sculpture }
-import ./simulator { Machine, Rig, Setup, SimulatedMotors }
-import ./waking
-
-fn after_waking(sculpture: Sculpture, setups: [Setup]) -> Tracker {
-  var rng = random.new(1)
-  with Rig = Machine.new(sculpture, setups, edit rng) {
-    with Motors = SimulatedMotors { speed: 100 } {
-      waking.wake(Tracker.new(sculpture), stride: 5, speed: 100)
-    }
-  }
-}
+import ./simulator { wake_described }
 
 // Both b and c are stuck behind d, and a is stuck behind both of them.
 test "an arm that's held up in two ways counts once, and no arm holds itself up" {
@@ -31,7 +19,7 @@ test "an arm that's held up in two ways counts once, and no arm holds itself up"
     collide d 50 with e 50
     simulate idle silent after 0
     """)
-  expect text(after_waking(described.sculpture, described.setups)).lines()
+  expect text(wake_described(described, stride: 5)).lines()
     == ["Help d: holds up 4", "Help e: holds up 4", "Help idle: holds up 0"]
 }
 
@@ -75,7 +63,8 @@ fn model(names: [Text], reported: Str) -> Text {
 test "the lines follow from the report's own words" (seed: u64) {
   var rng = random.new(seed)
   sculpture = samples.random_sculpture(edit rng, arm_count: 12, travel: 30)
-  tracker = after_waking(sculpture, List.filled_by(12, _ => samples.random_setup(edit rng)))
+  setups = List.filled_by(12, _ => samples.random_setup(edit rng))
+  tracker = wake_described(Description { sculpture, setups }, stride: 5)
   reported = report.text(tracker, was_interrupted: false)
   expect text(tracker) == model(sculpture.arms.map(arm => arm.name), reported)
 }

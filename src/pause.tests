@@ -1,13 +1,12 @@
-import ./samples { facts }
+import ./samples { facts, tracker_for }
 
 // Heron is healthy, kite has stalled, and owl has stopped answering.
 fn new_pause() -> Pause {
-  described = description.parse("""
+  var tracker = tracker_for("""
     arm heron travel 900 near 500 pose 0
     arm kite  travel 900 near 500 pose 0
     arm owl   travel 900 near 500 pose 0
     """)
-  var tracker = Tracker.new(described.sculpture)
   expect tracker.start(1, -50) and tracker.start(2, -50)
   tracker.finish(1, :stalled)
   tracker.finish(2, :no_answer)

@@ -1,15 +1,12 @@
 import random { Rng }
-import ./description
 import ./report
-import ./samples
+import ./samples { draft_for, tracker_for }
 import ./sculpture { Arm, Sculpture }
 import ./span { Span }
 import ./tracker { Reply, Track }
 
 // The plan for a sculpture, with a word such as "a>0" for each leg.
-fn plan_for(text: Str, max_work: Int = deep_work) -> Text {
-  plan_from(Tracker.new(description.parse(text).sculpture), max_work)
-}
+fn plan_for(text: Str, max_work: Int = deep_work) -> Text { plan_from(tracker_for(text), max_work) }
 
 fn plan_from(tracker: Tracker, max_work: Int = deep_work) -> Text {
   legs = plan(tracker, tracker.posed_arms(), max_work)
@@ -439,16 +436,12 @@ fn carried_out(take tracker: Tracker, max_work: Int = deep_work) -> Tracker {
 }
 
 test "after a helping hand, a posed arm only moves to make room, and isn't homed again" {
-  var tracker = carried_out(
-    Tracker.new(
-      description.parse("""
-        arm a travel 99 near 0 pose 10
-        arm b travel 99 near 0 pose 50
-        arm c travel 99 near 0 pose 50
-        collide a 20..30 with b 40..55
-        """).sculpture
-    )
-  )
+  var tracker = carried_out(tracker_for("""
+    arm a travel 99 near 0 pose 10
+    arm b travel 99 near 0 pose 50
+    arm c travel 99 near 0 pose 50
+    collide a 20..30 with b 40..55
+    """))
   (position, legs) = each((15, "a>0 a>10"), (60, "b>56 a>0 a>10 b>50"))
   expect tracker.put(0, Span.at(position))
   expect plan_from(tracker) == legs
@@ -543,21 +536,17 @@ test "nor could one that brings the posed arms back, when overshoots get blocked
 
 // At its switch, b is in the way of a's return.
 test "an arm finds its switch and leaves again, so that a posed one can get back" {
-  var tracker = carried_out(
-    Tracker.new(
-      description.parse("""
-        arm a travel 99 near 0 pose 50
-        arm b travel 99 near 0 pose 20
-        arm c travel 99 near 0 pose 50
-        arm d travel 99 near 0 pose 90
-        arm e travel 99 near 0 pose 0
-        collide a 40..99 with b 0..9
-        collide c 40..99 with d 40..60
-        collide c 60..99 with e 90
-        overshoot c 20
-        """).sculpture
-    )
-  )
+  var tracker = carried_out(tracker_for("""
+    arm a travel 99 near 0 pose 50
+    arm b travel 99 near 0 pose 20
+    arm c travel 99 near 0 pose 50
+    arm d travel 99 near 0 pose 90
+    arm e travel 99 near 0 pose 0
+    collide a 40..99 with b 0..9
+    collide c 40..99 with d 40..60
+    collide c 60..99 with e 90
+    overshoot c 20
+    """))
   expect tracker.start(4, -1)
   tracker.finish(4, :stalled)
   for (arm, position) in [(1, 20), (3, 90), (4, 90)] { expect tracker.put(arm, Span.at(position)) }
@@ -567,7 +556,7 @@ test "an arm finds its switch and leaves again, so that a posed one can get back
 // Whoever sent b to 60 didn't need it there, and a was given up on meanwhile.
 test "an arm goes on if its way is clear once a needless trip is left out" {
   text = "arm a travel 99 near 0 pose 90\narm b travel 99 near 0 pose 50\ncollide a 5 with b 60\n"
-  var draft = Draft.new(Tracker.new(description.parse(text).sculpture))
+  var draft = draft_for(text)
   expect draft.try_send(0, 0) and draft.try_send(1, 0) and draft.try_send(1, 60)
   tidy_up(edit draft)
   expect draft.has_arrived(0, :pose)
@@ -657,7 +646,7 @@ const hard_six = """
   """
 
 test "a way that wasn't found isn't called impossible" {
-  tracker = Tracker.new(description.parse(hard_six).sculpture)
+  tracker = tracker_for(hard_six)
   reported = report.text(carried_out(tracker, max_work: 0), was_interrupted: false)
   expect reported.ends_with("found no way past a to its pose\n")
   expect report.is_all_posed(carried_out(tracker))
@@ -668,7 +657,7 @@ test "arms that have no way leave work for one that has, and keep their own pose
   set_time_limit(120s)
   var rng = random.new(3)
   row = samples.description_of(samples.linked_row(edit rng, arm_count: 12, band_count: 20))
-  var tracker = Tracker.new(description.parse(row + hard_six).sculpture)
+  var tracker = tracker_for(row + hard_six)
   expect tracker.start(6, -1)
   tracker.finish(6, :stalled)
 

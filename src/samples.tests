@@ -1,11 +1,18 @@
-// Random sculptures for the tests. They're small and crowded, so that arms often get in each
-// other's way.
+// Sculptures for the tests, from a description or at random.
 import random { Rng }
+import ./description
+import ./draft { Draft }
 import ./sculpture { Arm, Collision, Sculpture, Zone }
 import ./simulator { Setup, Trouble }
 import ./span { Span }
-import ./tracker { State, Track }
+import ./tracker { State, Track, Tracker }
 
+// What's known of the described sculpture before any arm has moved.
+pub fn tracker_for(text: Str) -> Tracker { Tracker.new(description.parse(text).sculpture) }
+
+pub fn draft_for(text: Str) -> Draft { Draft.new(tracker_for(text)) }
+
+// It's small and crowded, so that arms often get in each other's way.
 pub fn random_sculpture(edit rng: Rng, arm_count: Int, travel: Int) -> Sculpture {
   var arms = List<Arm>(), collisions = List<Collision>()
   for index in 0..arm_count {

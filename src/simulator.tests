@@ -1,10 +1,44 @@
 import sim
 import tasks
-import ./description
+import ./conductor { Stride }
+import ./description { Description }
 import ./report
 import ./samples
 import ./tracker { Tracker }
 import ./waking
+
+// Its arms start in the same positions every time.
+fn machine_for(described: Description) -> Machine {
+  var rng = random.new(1)
+  Machine.new(described.sculpture, described.setups, edit rng)
+}
+
+// What the program knows of the arms after a run, and where they really are.
+pub data Woken { tracker: Tracker, machine: Machine }
+
+// Wakes the machine's arms at 100 steps a second. It panics if two of them could have touched.
+pub fn wake_machine(take machine: Machine, known: Tracker, stride: Stride) -> Woken {
+  speed = 100
+  with Rig = take machine {
+    with Motors = SimulatedMotors { speed } {
+      tracker = waking.wake(known, stride, speed)
+      Woken { tracker, machine: Machine { arms: Rig.arms, hazards: Rig.hazards } }
+    }
+  }
+}
+
+pub fn wake_described(described: Description, stride: Stride) -> Tracker {
+  wake_machine(machine_for(described), Tracker.new(described.sculpture), stride).tracker
+}
+
+// Wakes a random sculpture of eight arms, some of which may fail.
+pub fn wake_with_troubles(seed: u64) -> Woken {
+  var rng = random.new(seed)
+  sculpture = samples.random_sculpture(edit rng, arm_count: 8, travel: 30)
+  setups = List.filled_by(8, _ => samples.random_setup(edit rng))
+  machine = Machine.new(sculpture, setups, edit rng)
+  wake_machine(machine, Tracker.new(sculpture), stride: 1 + rng.below(12))
+}
 
 // Both arms start at 50, and collide if both are at 20.
 fn machine_with(simulate_line: Str) -> Machine {
@@ -15,8 +49,7 @@ fn machine_with(simulate_line: Str) -> Machine {
     simulate a at 50
     {simulate_line}
     """)
-  var rng = random.new(1)
-  Machine.new(described.sculpture, described.setups, edit rng)
+  machine_for(described)
 }
 
 // Moves arm a at 10 steps a second, and lists each reply with the time that it took.
@@ -121,42 +154,28 @@ fn entry_for(text: Str, name: Str) -> (Text, Span) {
 fn number(digits: Str) -> Int { digits.to_int() else panic("a range isn't in whole steps") }
 
 test "the report is true of where the arms really are, and of what went wrong" (seed: u64) {
-  var rng = random.new(seed)
-  sculpture = samples.random_sculpture(edit rng, arm_count: 8, travel: 30)
-  setups = List.filled_by(8, _ => samples.random_setup(edit rng))
-  with Rig = Machine.new(sculpture, setups, edit rng) {
-    with Motors = SimulatedMotors { speed: 100 } {
-      tracker = waking.wake(Tracker.new(sculpture), stride: 1 + rng.below(12), speed: 100)
-      text = report.text(tracker, was_interrupted: false)
-      for id, arm in sculpture.arms {
-        real = Rig.arms[id]
-        (heading, range) = entry_for(text, arm.name)
-        expect range.has(real.position) and real.position <= arm.travel
-        if heading == "In the opening pose" {
-          expect real.position == arm.pose and real.trouble != :dead_switch
-        }
-
-        if heading == "Stalled" { expect real.trouble is some(:stalls_after(_) | :dead_switch) }
-      }
+  Woken { tracker, machine } = wake_with_troubles(seed)
+  text = report.text(tracker, was_interrupted: false)
+  for id, arm in tracker.sculpture.arms {
+    real = machine.arms[id]
+    (heading, range) = entry_for(text, arm.name)
+    expect range.has(real.position) and real.position <= arm.travel
+    if heading == "In the opening pose" {
+      expect real.position == arm.pose and real.trouble != :dead_switch
     }
+
+    if heading == "Stalled" { expect real.trouble is some(:stalls_after(_) | :dead_switch) }
   }
 }
 
 // A healthy neighbor might have stepped aside, in some way that the planner didn't find.
 test "an arm is only said to be unable to get past neighbors that have failed" (seed: u64) {
-  var rng = random.new(seed)
-  sculpture = samples.random_sculpture(edit rng, arm_count: 8, travel: 30)
-  setups = List.filled_by(8, _ => samples.random_setup(edit rng))
-  with Rig = Machine.new(sculpture, setups, edit rng) {
-    with Motors = SimulatedMotors { speed: 100 } {
-      tracker = waking.wake(Tracker.new(sculpture), stride: 1 + rng.below(12), speed: 100)
-      for line in report.text(tracker, was_interrupted: false).lines() {
-        reason = line.cut_text("can't get past ").1 else continue
-        for name in reason.cut_text(" to its ").0.split_text(", ") {
-          expect sculpture.arms.find_where(arm => arm.name == name) is some(id)
-            and tracker.tracks[id].state is :faulty(_)
-        }
-      }
+  tracker = wake_with_troubles(seed).tracker
+  for line in report.text(tracker, was_interrupted: false).lines() {
+    reason = line.cut_text("can't get past ").1 else continue
+    for name in reason.cut_text(" to its ").0.split_text(", ") {
+      expect tracker.sculpture.arms.find_where(arm => arm.name == name) is some(id)
+        and tracker.tracks[id].state is :faulty(_)
     }
   }
 }

@@ -1,16 +1,14 @@
-import ./description
-import ./samples { facts }
+import ./samples { facts, tracker_for }
 
 const heron = 0
 const wren = 1
 
 fn tracker_with_wren_near(range: Str) -> Tracker {
-  text = """
+  tracker_for("""
     arm heron travel 900 near 200..350 pose 600
     arm wren  travel 500 near {range}  pose 0
     collide heron 100..150 with wren 300..400
-    """
-  Tracker.new(description.parse(text).sculpture)
+    """)
 }
 
 fn Tracker.range(self, arm: ArmId) -> Text { "{@tracks[arm].range}" }
@@ -42,13 +40,11 @@ test "an arm that stalls or stops answering goes on blocking its whole sweep" {
 }
 
 test "arms that might already be touching can't move, even apart" {
-  var tracker = Tracker.new(
-    description.parse("""
-      arm heron travel 9 near 4..5 pose 0
-      arm wren  travel 9 near 4..5 pose 0
-      collide heron 5..9 with wren 5..9
-      """).sculpture
-  )
+  var tracker = tracker_for("""
+    arm heron travel 9 near 4..5 pose 0
+    arm wren  travel 9 near 4..5 pose 0
+    collide heron 5..9 with wren 5..9
+    """)
   expect not tracker.start(each(heron, wren), each(-1, 1))
 }
 
@@ -82,7 +78,7 @@ test "a reply leaves just the positions that it could be true of, or else the wh
   high = low + each(0..3)
   steps = each(-7, -6, -5, -4, -3, -2, -1, 1, 2)
   reply = each(Reply.finished, :hit_switch)
-  var tracker = Tracker.new(description.parse("arm a travel 9 near {low}..{high} pose 0").sculpture)
+  var tracker = tracker_for("arm a travel 9 near {low}..{high} pose 0")
   expect tracker.start(0, steps)
   tracker.finish(0, reply)
 
@@ -143,7 +139,7 @@ test "an arm that's fixed keeps its range, may move, and has to find its switch 
 // Makes the moves with a motor that tells the truth, from position 0.
 fn is_posed_after(pose: Int, moves: [Int]) -> Bool {
   text = "arm a travel 99 near 0 pose {pose}\novershoot a 20"
-  var tracker = Tracker.new(description.parse(text).sculpture), position = 0
+  var tracker = tracker_for(text), position = 0
   for steps in moves {
     expect tracker.start(0, steps)
     expect not tracker.tracks[0].is_posed(tracker.sculpture.arms[0])
@@ -173,7 +169,7 @@ test is_posed_after {
 
 test "an overshoot from before a put or a fix doesn't count" {
   text = "arm a travel 99 near 0 pose 0\novershoot a 20"
-  var tracker = Tracker.new(description.parse(text).sculpture)
+  var tracker = tracker_for(text)
   is_fixed = each(false, true)
   last_reply: Reply = if is_fixed { :stalled } else { :finished }
   for (steps, reply) in [(-1, Reply.hit_switch), (40, :finished), (-10, last_reply)] {

@@ -1,7 +1,4 @@
-import ./description
-import ./tracker { Tracker }
-
-fn draft_for(text: Str) -> Draft { Draft.new(Tracker.new(description.parse(text).sculpture)) }
+import ./samples { draft_for }
 
 // Sends one arm to its switch and then to each target, and returns the targets that are kept.
 fn kept_targets(targets: [Int]) -> Text {

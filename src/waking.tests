@@ -3,26 +3,16 @@ import sim
 import ./description { Description }
 import ./motors { Motors }
 import ./report
-import ./samples
+import ./samples { tracker_for }
 import ./sculpture { Arm, Collision, Sculpture, Zone }
-import ./simulator { Machine, Rig, Setup, SimulatedMotors, Trouble }
+import ./simulator { Machine, Setup, Trouble, wake_described, wake_machine }
 import ./span { Span, max_position }
 import ./tracker { Steps }
-
-// The simulator panics if two arms could have touched.
-fn wake_simulated(described: Description, stride: Stride) -> Tracker {
-  var rng = random.new(1)
-  with Rig = Machine.new(described.sculpture, described.setups, edit rng) {
-    with Motors = SimulatedMotors { speed: 100 } {
-      wake(Tracker.new(described.sculpture), stride, speed: 100)
-    }
-  }
-}
 
 fn time_to_wake(text: Str) -> Duration {
   sim.set_max_delay(0ms)
   start = Clock.monotonic()
-  tracker = wake_simulated(description.parse(text), stride: 10)
+  tracker = wake_described(description.parse(text), stride: 10)
   expect tracker.tracks.all(track => track.is_homed)
   Clock.monotonic() - start
 }
@@ -49,7 +39,7 @@ fn time_taken(sculpture: Sculpture) -> Duration {
   sim.set_max_delay(0ms)
   start = Clock.monotonic()
   setups = sculpture.arms.map(arm => Setup { position: arm.rough_range.high })
-  _ = wake_simulated(Description { sculpture, setups }, stride: 1)
+  _ = wake_described(Description { sculpture, setups }, stride: 1)
   Clock.monotonic() - start
 }
 
@@ -72,13 +62,9 @@ test "two groups that can't collide take no longer together than the slower one 
 test "lost and late calls never cause a collision or a hang" (seed: u8) {
   var rng = random.new(seed)
   sculpture = samples.random_sculpture(edit rng, arm_count: 4, travel: 30)
-  var machine = Machine.new(sculpture, List.filled(4, Setup {}), edit rng)
-  with Rig = machine {
-    with Motors = SimulatedMotors { speed: 100 } {
-      tracker = simulate(() => wake(Tracker.new(sculpture), stride: 15, speed: 100))
-      expect tracker.tracks.all(track => track.state is :resting | :faulty(:silent))
-    }
-  }
+  machine = Machine.new(sculpture, List.filled(4, Setup {}), edit rng)
+  tracker = simulate(() => wake_machine(machine, Tracker.new(sculpture), stride: 15).tracker)
+  expect tracker.tracks.all(track => track.state is :resting | :faulty(:silent))
 }
 
 // This run is short enough for every single fault to be tried. It has a wait and a nudge.
@@ -88,21 +74,16 @@ test "nor does any one of them, when two arms have to take turns" {
     arm b travel 30 near 2..4 pose 0
     collide a 5..8 with b 0..9
     """)
-  var rng = random.new(1)
-  with Rig = Machine.new(described.sculpture, described.setups, edit rng) {
-    with Motors = SimulatedMotors { speed: 100 } {
-      tracker = simulate(() => wake(Tracker.new(described.sculpture), stride: 15, speed: 100))
-      expect tracker.tracks.all(track => track.state is :resting | :faulty(:silent))
-      expect report.is_all_posed(tracker) or tracker.tracks.any(track => track.state is :faulty(_))
-    }
-  }
+  tracker = simulate(() => wake_described(described, stride: 15))
+  expect tracker.tracks.all(track => track.state is :resting | :faulty(:silent))
+  expect report.is_all_posed(tracker) or tracker.tracks.any(track => track.state is :faulty(_))
 }
 
 test "whatever troubles the arms have, the report names each of them once" (seed: u64) {
   var rng = random.new(seed)
   sculpture = samples.random_sculpture(edit rng, arm_count: 8, travel: 30)
   setups = List.filled_by(8, _ => samples.random_setup(edit rng))
-  tracker = wake_simulated(Description { sculpture, setups }, stride: 1 + rng.below(12))
+  tracker = wake_described(Description { sculpture, setups }, stride: 1 + rng.below(12))
   text = report.text(tracker, was_interrupted: false)
   for arm in sculpture.arms { expect text.count("\n  {arm.name} ") == 1 }
 
@@ -120,7 +101,7 @@ test "so it does when the arms go as far as a motor can count" (seed: u64) {
     Setup { trouble: if rng.chance(0.5) { rng.choice(troubles) } else { none } }
   })
 
-  tracker = wake_simulated(Description { sculpture, setups }, stride: max_position / each(1, 3, 20))
+  tracker = wake_described(Description { sculpture, setups }, stride: max_position / each(1, 3, 20))
   text = report.text(tracker, was_interrupted: false)
   for arm in sculpture.arms { expect text.count("\n  {arm.name} ") == 1 }
 }
@@ -136,15 +117,12 @@ FalseSwitch is Motors {
 }
 
 test "an arm whose switch closes too early blocks all of its travel" with Motors = FalseSwitch {} {
-  described = description.parse("""
+  known = tracker_for("""
     arm a travel 99 near 50..60 pose 0
     arm b travel 99 near 80..90 pose 0
     collide a 90..99 with b 10..20
     """)
-  text = report.text(
-    wake(Tracker.new(described.sculpture), stride: 10, speed: 100),
-    was_interrupted: false,
-  )
+  text = report.text(wake(known, stride: 10, speed: 100), was_interrupted: false)
   expect text.contains("a  at 0..99   wasn't where it was thought to be")
   expect text.contains("b  at 70..80  can't get past a to its switch")
 }
@@ -188,10 +166,8 @@ test "an arm that's posed in one pause is posed in the next, unless it's put" (s
     for arm, track in tracker.tracks { setups[arm].position = track.range.high }
 
     before = copy tracker
-    with Rig = Machine.new(sculpture, setups, edit rng) {
-      with Motors = SimulatedMotors { speed: 100 } { tracker = wake(before, stride: 3, speed: 100) }
-    }
-
+    machine = Machine.new(sculpture, setups, edit rng)
+    tracker = wake_machine(machine, before, stride: 3).tracker
     for id, arm in sculpture.arms {
       if before.tracks[id].is_posed(arm) { expect tracker.tracks[id].is_posed(arm) }
     }
