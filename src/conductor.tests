@@ -164,13 +164,13 @@ test "with no faults, the arms end where the plan leaves them" (seed: u64) {
   expect Draft.new(tracker).places == places
 }
 
-test "nor do they touch or get stuck where they have to take turns" (seed: u64) {
+test "real arms never touch or get stuck where they have to take turns" (seed: u64) {
   var rng = random.new(seed)
   sculpture = samples.solvable_sculpture(edit rng, arm_count: 4, travel: 12, reach: 3)
   _ = rehearse(edit rng, sculpture, fault_chance: each(0.0, 0.01))
 }
 
-test "nor where they have to stay close" (seed: u64) {
+test "real arms never touch or get stuck where they have to stay close" (seed: u64) {
   var rng = random.new(seed)
   sculpture = samples.linked_row(edit rng, arm_count: 4, band_count: 12)
   _ = rehearse(edit rng, sculpture, fault_chance: each(0.0, 0.001))
@@ -192,7 +192,7 @@ fn lend_a_hand(edit rng: Rng, edit tracker: Tracker, edit arms: [RealArm]) {
   }
 }
 
-test "nor after a helping hand, while a silent arm may still be turning" (seed: u64) {
+test "real arms never touch after help, while a silent arm may still be turning" (seed: u64) {
   var rng = random.new(seed)
   sculpture = samples.random_sculpture(edit rng, arm_count: 1 + rng.below(7), travel: 30)
   var tracker = Tracker.new(sculpture), arms = real_arms(edit rng, sculpture)
@@ -213,9 +213,7 @@ test "with overshoots, an arm is posed just when it really came down to its pose
   var tracker = Tracker.new(sculpture), arms = real_arms(edit rng, sculpture)
   for _ in 0..3 {
     tracker = carry_on(edit rng, tracker, edit arms, fault_chance: 0.005)
-
-    // An arm that's said to be blocked has a blocker.
-    expect not report.text(tracker, was_interrupted: false).contains("past  to")
+    report.expect_blockers_named(tracker)
     lend_a_hand(edit rng, edit tracker, edit arms)
   }
 }

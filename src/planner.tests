@@ -383,7 +383,7 @@ fn partway_through(edit rng: Rng, sculpture: Sculpture) -> Tracker {
 }
 
 // The model's work grows exponentially with the arms, so more of them get shorter travels.
-test "nor could it with four to six arms, from the start or partway through" (seed: u64) {
+test "with four to six arms, no safe sequence of steps could home or pose one more" (seed: u64) {
   set_time_limit(120s)
   var rng = random.new(seed)
   (arm_count, travel) = each((4, 5), (5, 4), (6, 3))
@@ -521,7 +521,9 @@ test "arms that have to stay close are all posed, however far they have to overs
   expect count_left_out(samples.with_overshoots(edit rng, row, share)) == 0
 }
 
-test "nor could one that brings the posed arms back, when overshoots get blocked" (seed: u64) {
+test "when overshoots get blocked, no sequence that brings posed arms back does better" (
+  seed: u64,
+) {
   set_time_limit(120s)
   var rng = random.new(seed)
   trio = samples.solvable_sculpture(edit rng, arm_count: 3, travel: 6, reach: 2)

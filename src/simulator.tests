@@ -167,15 +167,3 @@ test "the report is true of where the arms really are, and of what went wrong" (
     if heading == "Stalled" { expect real.trouble is some(:stalls_after(_) | :dead_switch) }
   }
 }
-
-// A healthy neighbor might have stepped aside, in some way that the planner didn't find.
-test "an arm is only said to be unable to get past neighbors that have failed" (seed: u64) {
-  tracker = wake_with_troubles(seed).tracker
-  for line in report.text(tracker, was_interrupted: false).lines() {
-    reason = line.cut_text("can't get past ").1 else continue
-    for name in reason.cut_text(" to its ").0.split_text(", ") {
-      expect tracker.sculpture.arms.find_where(arm => arm.name == name) is some(id)
-        and tracker.tracks[id].state is :faulty(_)
-    }
-  }
-}

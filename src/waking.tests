@@ -68,7 +68,7 @@ test "lost and late calls never cause a collision or a hang" (seed: u8) {
 }
 
 // This run is short enough for every single fault to be tried. It has a wait and a nudge.
-test "nor does any one of them, when two arms have to take turns" {
+test "no single lost or late call causes a collision or a hang when two arms take turns" {
   described = description.parse("""
     arm a travel 30 near 10..12 pose 20
     arm b travel 30 near 2..4 pose 0
@@ -84,15 +84,12 @@ test "whatever troubles the arms have, the report names each of them once" (seed
   sculpture = samples.random_sculpture(edit rng, arm_count: 8, travel: 30)
   setups = List.filled_by(8, _ => samples.random_setup(edit rng))
   tracker = wake_described(Description { sculpture, setups }, stride: 1 + rng.below(12))
-  text = report.text(tracker, was_interrupted: false)
-  for arm in sculpture.arms { expect text.count("\n  {arm.name} ") == 1 }
-
-  // An arm that's said to be blocked has a blocker.
-  expect not text.contains("past  to")
+  report.expect_each_arm_once(tracker)
+  report.expect_blockers_named(tracker)
 }
 
 // Moves are long, so the range of an arm that fails is often wider than what's beyond its pose.
-test "so it does when the arms go as far as a motor can count" (seed: u64) {
+test "the report names each arm once when they go as far as a motor can count" (seed: u64) {
   var rng = random.new(seed)
   sculpture = samples.random_sculpture(edit rng, arm_count: 8, travel: max_position)
   setups = List.filled_by(8, _ => {
@@ -102,8 +99,7 @@ test "so it does when the arms go as far as a motor can count" (seed: u64) {
   })
 
   tracker = wake_described(Description { sculpture, setups }, stride: max_position / each(1, 3, 20))
-  text = report.text(tracker, was_interrupted: false)
-  for arm in sculpture.arms { expect text.count("\n  {arm.name} ") == 1 }
+  report.expect_each_arm_once(tracker)
 }
 
 // The first arm's switch closes at once, wherever it is.
@@ -145,9 +141,9 @@ test "whatever the motors say, the run ends and the report names each arm once" 
   var rng = random.new(seed)
   sculpture = samples.solvable_sculpture(edit rng, arm_count: 4, travel: 12, reach: 3)
   with Motors = WildMotors { rng } {
-    text = report.text(wake(Tracker.new(sculpture), stride: 6, speed: 100), was_interrupted: false)
-    for arm in sculpture.arms { expect text.count("\n  {arm.name} ") == 1 }
-    expect not text.contains("past  to")
+    tracker = wake(Tracker.new(sculpture), stride: 6, speed: 100)
+    report.expect_each_arm_once(tracker)
+    report.expect_blockers_named(tracker)
   }
 }
 
