@@ -10,8 +10,34 @@ const aviary: [u8] = embed "../examples/aviary.txt"
 
 const one_arm = "arm heron travel 900 near 200..350 pose 600\n"
 
-fn with_tool(scene: fn()) {
+pub fn with_tool(scene: fn()) {
   scenarios.run(main, autostart: false, files: [("one", one_arm)], scene)
+}
+
+// Puts the description in a file, and returns a command line that names it.
+fn command_for(described: [u8], options: Str) -> Text {
+  write_file("s.txt", described)
+  "s.txt {options}"
+}
+
+pub fn start_on(described: [u8], options: Str) -> HostProcess {
+  start_command(command_for(described, options))
+}
+
+pub fn run_on(described: [u8], options: Str, input: [u8] = []) -> CommandResult {
+  run_command(command_for(described, options), input: input)
+}
+
+pub fn run_quietly(described: [u8], options: Str = "", input: [u8] = []) -> CommandResult {
+  run_on(described, "--speed 100000 -q {options}", input)
+}
+
+pub fn run_with_hands(described: [u8], input: [u8]) -> CommandResult {
+  run_quietly(described, "--hands", input)
+}
+
+fn commentary_on(described: Str) -> List<Text> {
+  run_command("- --speed 100", input: described).stderr.lines().map(line => copy line.trim())
 }
 
 fn refusal(message: Str) -> CommandResult {
@@ -94,7 +120,7 @@ test "what happens is told as it happens" with scenarios {
     simulate kite stalling after 10
     """
   with_tool(() => {
-    expect run_command("- --speed 100", input: input).stderr.lines().map(line => line.trim()) == [
+    expect commentary_on(input) == [
       "0.1s  kite stalled",
       "1.0s  wren moved to 100..150 to make room",
       "4.0s  heron found its switch",
@@ -111,8 +137,7 @@ test "the forty example arms are posed within ten seconds, wherever they start" 
     with scenarios {
   sim.set_max_delay(0ms)
   with_tool(() => {
-    write_file("aviary", aviary)
-    process = start_command("aviary --seed {seed}")
+    process = start_on(aviary, "--seed {seed}")
     expect process.wait_for_exit(10s) == 0
   })
 }
@@ -132,8 +157,7 @@ test "after Ctrl-C at any time, the report names each of forty arms once" (momen
     with scenarios {
   described = description.parse(aviary.utf8_lossy())
   with_tool(() => {
-    write_file("aviary", aviary)
-    process = start_command("aviary --quiet --speed 100")
+    process = start_on(aviary, "--quiet --speed 100")
     wait(1s + 50ms * moment)
     process.signal(:int)
     expect process.wait_for_exit(4s) == 130
@@ -200,11 +224,6 @@ const quartet_posed = """
 
 const go_refused =
   "go is refused after a bad line, in case an arm was moved. Check, and say go again"
-
-fn run_with_hands(described: Str, input: [u8]) -> CommandResult {
-  write_file("s.txt", described)
-  run_command("s.txt --hands --speed 100000 -q", input: input)
-}
 
 test "a fixed arm carries on, and no more is read once every arm is posed" with scenarios {
   with_tool(() => {
@@ -404,8 +423,7 @@ test "--hands is refused if the description is on standard input" with scenarios
 
 // Starts a run whose input stays open, and waits for its first pause.
 fn start_paused() -> HostProcess {
-  write_file("s.txt", stalling_kite)
-  process = start_command("s.txt --hands")
+  process = start_on(stalling_kite, "--hands")
   expect becomes_true(1m, () => process.stdout() == kite_pause)
   process
 }
@@ -450,8 +468,7 @@ test "a signal while the arms are moving means no pause, before a go or after on
   sim.set_max_delay(0ms)
   pauses = each(0, 1)
   with_tool(() => {
-    write_file("s.txt", stalling_kite)
-    process = start_command("s.txt --hands")
+    process = start_on(stalling_kite, "--hands")
     process.type_text("fix kite\ngo\n")
     expect becomes_true(1m, () => process.stdout().count("kite is fixed") == pauses)
     wait(500ms)
@@ -491,8 +508,7 @@ test "whatever is typed, no arms collide, and each bad line gets its own message
   })
 
   with_tool(() => {
-    write_file("s.txt", lines.join("\n"))
-    result = run_command("s.txt --hands -q --stride 7", input: typed.join("\n"))
+    result = run_on(lines.join("\n"), "--hands -q --stride 7", input: typed.join("\n"))
     is_posed = result.stdout.contains("In the opening pose: 5 of 5")
     expect result.exit_code == if is_posed { 0 } else { 1 }
 
@@ -526,8 +542,7 @@ test "arms with overshoots are posed, although one has to make room" with scenar
     overshoot wren 130
     """
   with_tool(() => {
-    write_file("s.txt", described)
-    expect run_command("s.txt --speed 100000 -q") == CommandResult {
+    expect run_quietly(described) == CommandResult {
       stdout: """
         In the opening pose: 2 of 2
           heron  at 200
@@ -555,8 +570,7 @@ test "an overshoot's steps count toward a stall, on the way up and down" with sc
     simulate tern stalling after 100
     """
   with_tool(() => {
-    write_file("s.txt", described)
-    expect run_command("s.txt --speed 100000 -q") == CommandResult {
+    expect run_quietly(described) == CommandResult {
       exit_code: 1,
       stdout: """
         In the opening pose: 2 of 4
@@ -579,8 +593,7 @@ test "an overshoot is cut into strides" with scenarios {
     simulate kite stalling after 345
     """
   with_tool(() => {
-    write_file("s.txt", described)
-    expect run_command("s.txt --speed 100000 -q --stride 20") == CommandResult {
+    expect run_quietly(described, "--stride 20") == CommandResult {
       exit_code: 1,
       stdout: """
         In the opening pose: 0 of 1
@@ -603,8 +616,7 @@ test "a pose of 0 has its overshoot too, after the switch" with scenarios {
     simulate crow stalling after 99
     """
   with_tool(() => {
-    write_file("s.txt", described)
-    expect run_command("s.txt --speed 100000 -q") == CommandResult {
+    expect run_quietly(described) == CommandResult {
       exit_code: 1,
       stdout: """
         In the opening pose: 1 of 2
@@ -628,34 +640,32 @@ test "an arm overshoots again after making room, and after it's fixed" with scen
     simulate wren stalling after 0
     """
   with_tool(() => {
-    write_file("s.txt", described)
-    expect run_command("s.txt --speed 100000 -q --hands", input: "fix wren\ngo\nfix heron\ngo\n")
-      == CommandResult {
-        stdout: """
-          In the opening pose: 1 of 2
-            heron  at 200
-          Stalled: 1 of 2
-            wren  at 250..310
-          Need a helping hand: 0 of 2
-          Help wren: holds up 0
-          Waiting for go
-          wren is fixed
-          In the opening pose: 1 of 2
-            wren  at 50
-          Stalled: 1 of 2
-            heron  at 200..220
-          Need a helping hand: 0 of 2
-          Help heron: holds up 0
-          Waiting for go
-          heron is fixed
-          In the opening pose: 2 of 2
-            heron  at 200
-            wren   at 50
-          Stalled: 0 of 2
-          Need a helping hand: 0 of 2
+    expect run_with_hands(described, "fix wren\ngo\nfix heron\ngo\n") == CommandResult {
+      stdout: """
+        In the opening pose: 1 of 2
+          heron  at 200
+        Stalled: 1 of 2
+          wren  at 250..310
+        Need a helping hand: 0 of 2
+        Help wren: holds up 0
+        Waiting for go
+        wren is fixed
+        In the opening pose: 1 of 2
+          wren  at 50
+        Stalled: 1 of 2
+          heron  at 200..220
+        Need a helping hand: 0 of 2
+        Help heron: holds up 0
+        Waiting for go
+        heron is fixed
+        In the opening pose: 2 of 2
+          heron  at 200
+          wren   at 50
+        Stalled: 0 of 2
+        Need a helping hand: 0 of 2
 
-          """,
-      }
+        """,
+    }
   })
 }
 
@@ -670,7 +680,7 @@ test "an overshoot isn't told as making room, nor passing the pose as reaching i
     overshoot wren 50
     """
   with_tool(() => {
-    expect run_command("- --speed 100", input: input).stderr.lines().map(line => line.trim()) == [
+    expect commentary_on(input) == [
       "0.0s  heron found its switch",
       "0.0s  wren found its switch",
       "0.1s  wren moved to 10 to make room",
@@ -715,8 +725,7 @@ test "an arm whose overshoot is blocked isn't posed, until the way is cleared" w
 test "an arm that's interrupted at its pose on the way up isn't posed" with scenarios {
   sim.set_max_delay(0ms)
   with_tool(() => {
-    write_file("s.txt", "arm heron travel 900 near 0 pose 100\novershoot heron 20")
-    process = start_command("s.txt --speed 10")
+    process = start_on("arm heron travel 900 near 0 pose 100\novershoot heron 20", "--speed 10")
     wait(7s)
     process.signal(:int)
     expect process.wait_for_exit(4s) == 130
