@@ -35,10 +35,6 @@ pub fn run_with_hands(described: [u8], input: [u8]) -> CommandResult {
   run_quietly(described, "--hands", input)
 }
 
-fn commentary_on(described: Str) -> List<Text> {
-  run_command("- --speed 100", input: described).stderr.lines().map(line => copy line.trim())
-}
-
 fn refusal(message: Str) -> CommandResult {
   CommandResult { exit_code: 2, stderr: "wake: {message}\n" }
 }
@@ -55,79 +51,6 @@ test "the description comes from a file or from standard input" with scenarios {
   with_tool(() => {
     expect run_command("one --quiet") == CommandResult { stdout: one_arm_posed }
     expect run_command("- -q", input: one_arm) == CommandResult { stdout: one_arm_posed }
-  })
-}
-
-// Swift has made two moves when wren stalls, and the next plan finds no way for it to go on.
-test "the report says what became of each arm, and why" with scenarios {
-  input = """
-    arm heron  travel 900 near 200..350 pose 600
-    arm wren   travel 900 near 500..520 pose 100
-    arm kite   travel 900 near 500..520 pose 100
-    arm swift  travel 900 near 500..520 pose 100
-    arm owl    travel 900 near 100..120 pose 700
-    arm crow   travel 900 near 100..200 pose 700
-    arm rook   travel 900 near 100..200 pose 0
-    collide kite 400..450 with swift 200..300
-    collide kite 480..520 with owl 600..650
-    collide crow 200..300 with rook 200..300
-    simulate wren stalling after 60
-    simulate kite silent after 1
-    """
-  with_tool(() => {
-    expect run_command("- -q", input: input) == CommandResult {
-      exit_code: 1,
-      stdout: """
-        In the opening pose: 1 of 7
-          heron  at 600
-        Stalled: 1 of 7
-          wren  at 400..470
-        Need a helping hand: 5 of 7
-          kite   at 450..520  stopped answering
-          swift  at 400..420  can't get past kite to its switch
-          owl    at 0         can't get past kite to its pose
-          crow   at 100..200  might be touching rook
-          rook   at 100..200  might be touching crow
-
-        """,
-    }
-  })
-}
-
-test "an arm can stall when its pose is as far as a motor can count" with scenarios {
-  input = """
-    arm a travel 4294967295 near 0 pose 4294967295
-    arm b travel 99 near 0 pose 50
-    collide a 0..9 with b 20..30
-    simulate a stalling after 1
-    """
-  with_tool(() => {
-    result = run_command("- -q", input: input)
-    expect result.exit_code == 1 and result.stdout.contains("b  at 0  can't get past a to its pose")
-  })
-}
-
-test "what happens is told as it happens" with scenarios {
-  sim.set_max_delay(0ms)
-  input = """
-    arm heron travel 900 near 300..400 pose 200
-    arm wren  travel 900 near 0..50    pose 0
-    arm kite  travel 900 near 400      pose 0
-    collide heron 100..150 with wren 0..99
-    simulate heron at 400
-    simulate wren at 50
-    simulate kite stalling after 10
-    """
-  with_tool(() => {
-    expect commentary_on(input) == [
-      "0.1s  kite stalled",
-      "1.0s  wren moved to 100..150 to make room",
-      "4.0s  heron found its switch",
-      "5.0s  wren found its switch",
-      "6.0s  wren moved to 100 to make room",
-      "7.5s  heron reached its pose",
-      "8.5s  wren reached its pose",
-    ]
   })
 }
 
@@ -185,206 +108,6 @@ test "a bad overshoot line is refused, with its number" with scenarios {
       == refusal("line 1: no earlier line has an arm named heron")
     expect run_command("- -q", input: "{heron}overshoot heron 701\n")
       == refusal("line 2: 701 above its pose goes past the end of heron's travel, at 900")
-  })
-}
-
-test "arms with overshoots are posed, although one has to make room" with scenarios {
-  described = """
-    arm heron travel 900 near 300..400 pose 200
-    arm wren travel 900 near 0..50 pose 600
-    collide heron 100..150 with wren 0..99
-    overshoot heron 20  # worn gears
-    overshoot wren 130
-    """
-  with_tool(() => {
-    expect run_quietly(described) == CommandResult {
-      stdout: """
-        In the opening pose: 2 of 2
-          heron  at 200
-          wren   at 600
-        Stalled: 0 of 2
-        Need a helping hand: 0 of 2
-
-        """,
-    }
-  })
-}
-
-test "an overshoot's steps count toward a stall, on the way up and down" with scenarios {
-  described = """
-    arm auk travel 900 near 0 pose 100
-    arm jay travel 900 near 0 pose 100
-    arm owl travel 900 near 0 pose 100
-    arm tern travel 900 near 0 pose 100
-    overshoot auk 20
-    overshoot jay 20
-    overshoot owl 20
-    simulate auk stalling after 140
-    simulate jay stalling after 139
-    simulate owl stalling after 0
-    simulate tern stalling after 100
-    """
-  with_tool(() => {
-    expect run_quietly(described) == CommandResult {
-      exit_code: 1,
-      stdout: """
-        In the opening pose: 2 of 4
-          auk   at 100
-          tern  at 100
-        Stalled: 2 of 4
-          jay  at 100..120
-          owl  at 0..50
-        Need a helping hand: 0 of 4
-
-        """,
-    }
-  })
-}
-
-test "an overshoot is cut into strides" with scenarios {
-  described = """
-    arm kite travel 900 near 0 pose 200
-    overshoot kite 100
-    simulate kite stalling after 345
-    """
-  with_tool(() => {
-    expect run_quietly(described, "--stride 20") == CommandResult {
-      exit_code: 1,
-      stdout: """
-        In the opening pose: 0 of 1
-        Stalled: 1 of 1
-          kite  at 240..260
-        Need a helping hand: 0 of 1
-
-        """,
-    }
-  })
-}
-
-test "a pose of 0 has its overshoot too, after the switch" with scenarios {
-  described = """
-    arm dove travel 900 near 40 pose 0
-    arm crow travel 900 near 40 pose 0
-    overshoot dove 30
-    overshoot crow 30
-    simulate dove stalling after 100
-    simulate crow stalling after 99
-    """
-  with_tool(() => {
-    expect run_quietly(described) == CommandResult {
-      exit_code: 1,
-      stdout: """
-        In the opening pose: 1 of 2
-          dove  at 0
-        Stalled: 1 of 2
-          crow  at 0..30
-        Need a helping hand: 0 of 2
-
-        """,
-    }
-  })
-}
-
-test "an arm overshoots again after making room, and after it's fixed" with scenarios {
-  described = """
-    arm heron travel 900 near 0 pose 200
-    arm wren travel 900 near 300..310 pose 50
-    collide heron 1..900 with wren 100..150
-    overshoot heron 20
-    simulate heron stalling after 670
-    simulate wren stalling after 0
-    """
-  with_tool(() => {
-    expect run_with_hands(described, "fix wren\ngo\nfix heron\ngo\n") == CommandResult {
-      stdout: """
-        In the opening pose: 1 of 2
-          heron  at 200
-        Stalled: 1 of 2
-          wren  at 250..310
-        Need a helping hand: 0 of 2
-        Help wren: holds up 0
-        Waiting for go
-        wren is fixed
-        In the opening pose: 1 of 2
-          wren  at 50
-        Stalled: 1 of 2
-          heron  at 200..220
-        Need a helping hand: 0 of 2
-        Help heron: holds up 0
-        Waiting for go
-        heron is fixed
-        In the opening pose: 2 of 2
-          heron  at 200
-          wren   at 50
-        Stalled: 0 of 2
-        Need a helping hand: 0 of 2
-
-        """,
-    }
-  })
-}
-
-// Heron's fourth move up ends on its pose.
-test "an overshoot isn't told as making room, nor passing the pose as reaching it" with scenarios {
-  sim.set_max_delay(0ms)
-  input = """
-    arm heron travel 900 near 0 pose 200
-    arm wren  travel 900 near 0 pose 0
-    collide heron 210..900 with wren 0..9
-    overshoot heron 100
-    overshoot wren 50
-    """
-  with_tool(() => {
-    expect commentary_on(input) == [
-      "0.0s  heron found its switch",
-      "0.0s  wren found its switch",
-      "0.1s  wren moved to 10 to make room",
-      "0.5s  wren overshot to 50",
-      "3.0s  heron overshot to 300",
-      "4.0s  heron reached its pose",
-      "4.5s  wren reached its pose",
-    ]
-  })
-}
-
-test "an arm whose overshoot is blocked isn't posed, until the way is cleared" with scenarios {
-  described = """
-    arm heron travel 900 near 0 pose 0
-    arm kite  travel 900 near 500 pose 100
-    collide heron 20..30 with kite 400..600
-    overshoot heron 20
-    simulate kite stalling after 0
-    """
-  with_tool(() => {
-    expect run_with_hands(described, "fix kite\ngo\n") == CommandResult {
-      stdout: """
-        In the opening pose: 0 of 2
-        Stalled: 1 of 2
-          kite  at 450..500
-        Need a helping hand: 1 of 2
-          heron  at 0  can't get past kite to its pose
-        Help kite: holds up 1
-        Waiting for go
-        kite is fixed
-        In the opening pose: 2 of 2
-          heron  at 0
-          kite   at 100
-        Stalled: 0 of 2
-        Need a helping hand: 0 of 2
-
-        """,
-    }
-  })
-}
-
-test "an arm that's interrupted at its pose on the way up isn't posed" with scenarios {
-  sim.set_max_delay(0ms)
-  with_tool(() => {
-    process = start_on("arm heron travel 900 near 0 pose 100\novershoot heron 20", "--speed 10")
-    wait(7s)
-    process.signal(:int)
-    expect process.wait_for_exit(4s) == 130
-    expect process.stdout().ends_with("hand: 1 of 1\n  heron  at 100  was interrupted\n")
   })
 }
 

@@ -1,3 +1,5 @@
+import server/scenarios { CommandResult, run_command }
+import ./main { with_tool }
 import ./simulator { wake_with_troubles }
 
 pub fn expect_each_arm_once(tracker: Tracker) {
@@ -19,6 +21,55 @@ pub fn expect_blockers_named(tracker: Tracker) {
 fn blockers_after(phrase: Str, line: Str) -> List<Str>? {
   rest = try line.cut_text(phrase).1
   rest.cut_text(" to its ").0.words().map(word => word.trim_suffix(","))
+}
+
+// Swift has made two moves when wren stalls, and the next plan finds no way for it to go on.
+test "the report says what became of each arm, and why" with scenarios {
+  input = """
+    arm heron  travel 900 near 200..350 pose 600
+    arm wren   travel 900 near 500..520 pose 100
+    arm kite   travel 900 near 500..520 pose 100
+    arm swift  travel 900 near 500..520 pose 100
+    arm owl    travel 900 near 100..120 pose 700
+    arm crow   travel 900 near 100..200 pose 700
+    arm rook   travel 900 near 100..200 pose 0
+    collide kite 400..450 with swift 200..300
+    collide kite 480..520 with owl 600..650
+    collide crow 200..300 with rook 200..300
+    simulate wren stalling after 60
+    simulate kite silent after 1
+    """
+  with_tool(() => {
+    expect run_command("- -q", input: input) == CommandResult {
+      exit_code: 1,
+      stdout: """
+        In the opening pose: 1 of 7
+          heron  at 600
+        Stalled: 1 of 7
+          wren  at 400..470
+        Need a helping hand: 5 of 7
+          kite   at 450..520  stopped answering
+          swift  at 400..420  can't get past kite to its switch
+          owl    at 0         can't get past kite to its pose
+          crow   at 100..200  might be touching rook
+          rook   at 100..200  might be touching crow
+
+        """,
+    }
+  })
+}
+
+test "an arm can stall when its pose is as far as a motor can count" with scenarios {
+  input = """
+    arm a travel 4294967295 near 0 pose 4294967295
+    arm b travel 99 near 0 pose 50
+    collide a 0..9 with b 20..30
+    simulate a stalling after 1
+    """
+  with_tool(() => {
+    result = run_command("- -q", input: input)
+    expect result.exit_code == 1 and result.stdout.contains("b  at 0  can't get past a to its pose")
+  })
 }
 
 // A healthy neighbor might have stepped aside, in some way that the planner didn't find.
