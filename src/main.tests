@@ -291,69 +291,6 @@ test "putting the posed arm makes the trade" with scenarios {
   })
 }
 
-test "a posed arm stays where it is if nobody needs the room" with scenarios {
-  described = """
-    arm heron travel 900 near 0 pose 600
-    arm wren  travel 900 near 0 pose 800
-    arm kite  travel 900 near 700 pose 0
-    collide kite 300..400 with wren 300..849
-    collide wren 850..900 with heron 500..900
-    collide kite 300..400 with heron 200..499
-    simulate kite stalling after 0
-    simulate heron stalling after 650
-    """
-  with_tool(() => {
-    expect run_with_hands(described, "fix kite\ngo\n") == CommandResult {
-      stdout: """
-        In the opening pose: 2 of 3
-          heron  at 600
-          wren   at 800
-        Stalled: 1 of 3
-          kite  at 650..700
-        Need a helping hand: 0 of 3
-        Help kite: holds up 0
-        Waiting for go
-        kite is fixed
-        In the opening pose: 3 of 3
-          heron  at 600
-          wren   at 800
-          kite   at 0
-        Stalled: 0 of 3
-        Need a helping hand: 0 of 3
-
-        """,
-    }
-  })
-}
-
-test "an arm goes no higher than anyone needs, with or without an overshoot" with scenarios {
-  (overshoot, news) = each(
-    ("overshoot heron 20", "found its switch; overshot to 220; reached its pose"),
-    ("", "found its switch; reached its pose"),
-  )
-  described = """
-    arm wren  travel 900 near 400 pose 800
-    arm heron travel 900 near 0..50 pose 200
-    {overshoot}
-    collide wren 800..900 with heron 0..99
-    collide wren 0..100 with heron 100..600
-    simulate heron stalling after 400
-    """
-  with_tool(() => {
-    result = run_command("- --speed 100000", input: described)
-    expect result.exit_code == 0
-    expect result.stdout == """
-      In the opening pose: 2 of 2
-        wren   at 800
-        heron  at 200
-      Stalled: 0 of 2
-      Need a helping hand: 0 of 2
-
-      """
-    expect result.stderr.lines().filter_map(line => line.cut_text("heron ").1).join("; ") == news
-  })
-}
-
 test "a crowded sculpture is posed although the way takes a long search" with scenarios {
   described = """
     arm heron travel 900 near 450 pose 800

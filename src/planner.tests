@@ -1,7 +1,8 @@
 import random { Rng }
 import ./report
-import ./samples { draft_for, tracker_for }
+import ./samples { draft_for, partway_through, tracker_for }
 import ./sculpture { Arm, Sculpture }
+import ./slow_model
 import ./span { Span }
 import ./tracker { Reply, Track }
 
@@ -11,6 +12,36 @@ fn plan_for(text: Str, max_work: Int = deep_work) -> Text { plan_from(tracker_fo
 fn plan_from(tracker: Tracker, max_work: Int = deep_work) -> Text {
   legs = plan(tracker, tracker.posed_arms(), max_work)
   legs.map(leg => "{tracker.sculpture.arms[leg.arm].name}>{leg.target}").join(" ")
+}
+
+// What's known once the plan has been carried out with no faults.
+pub fn carried_out(take tracker: Tracker, max_work: Int = deep_work) -> Tracker {
+  for leg in plan(tracker, [], max_work) {
+    steps = if leg.finds_switch() {
+      -leg.from.range.high - 1
+    } else {
+      leg.target - leg.from.range.low
+    }
+
+    expect tracker.start(leg.arm, steps)
+    tracker.finish(leg.arm, if leg.target == 0 { :hit_switch } else { :finished })
+  }
+
+  tracker
+}
+
+// Returns how many arms the plan leaves out, in a sculpture that has a way for all of them.
+fn count_left_out(sculpture: Sculpture) -> Int {
+  tracker = Tracker.new(sculpture)
+  legs = plan(tracker, promised: [])
+  var draft = Draft.new(tracker)
+  for leg in legs { expect draft.try_send(leg.arm, leg.target) }
+
+  sculpture.arms.size - slow_model.count_posed(tracker, legs)
+}
+
+fn expect_nothing_missed(tracker: Tracker, promised: [ArmId] = []) {
+  slow_model.expect_best(tracker, promised, plan(tracker, promised))
 }
 
 test "an arm finds its switch before it's posed, even if it seems to be there already" {
@@ -220,133 +251,6 @@ test "an arm is homed and posed although five others have to make room" {
   expect legs.contains("c>0 c>4")
 }
 
-// A slow, plain model, which tries every safe sequence of single steps. It counts how far a homed
-// arm has come down without turning back, but no further than its overshoot.
-data Belief { low: Int, high: Int, is_homed: Bool, steps_down: Int }
-
-fn is_safe(sculpture: Sculpture, beliefs: [Belief], arm: ArmId, low: Int, high: Int) -> Bool {
-  for collision in sculpture.collisions {
-    for (own, other) in [(collision.first, collision.second), (collision.second, collision.first)] {
-      neighbor = beliefs[other.arm]
-      enters = own.arm == arm and low <= own.span.high and own.span.low <= high
-      if enters and neighbor.low <= other.span.high and other.span.low <= neighbor.high {
-        return false
-      }
-    }
-  }
-
-  high <= sculpture.arms[arm].travel
-}
-
-// In the worst case the switch only closes once the high end of the range has come down to it.
-fn after_step(belief: Belief, step: Int, arm: Arm) -> Belief {
-  low = max(belief.low + step, 0)
-  high = max(belief.high + step, 0)
-  is_homed = belief.is_homed or high == 0
-  Belief { low, high, is_homed, steps_down: steps_down_at(low, belief, arm) }
-}
-
-fn steps_down_at(low: Int, before: Belief, arm: Arm) -> Int {
-  if not before.is_homed or low > before.low { return 0 }
-  min(before.steps_down + before.low - low, arm.overshoot)
-}
-
-fn beliefs_of(tracker: Tracker) -> List<Belief> {
-  List.filled_by(tracker.tracks.size, arm => {
-    Track { range, is_homed, peak, .. } = tracker.tracks[arm]
-    steps_down = (peak - range.high).clamp(0, tracker.sculpture.arms[arm].overshoot)
-    Belief { low: range.low, high: range.high, is_homed, steps_down }
-  })
-}
-
-fn every_arrangement(tracker: Tracker) -> List<List<Belief>> {
-  sculpture = tracker.sculpture
-  var found: List<List<Belief>> = [beliefs_of(tracker)], seen = Set.of(found), visited = 0
-  while visited < found.size {
-    beliefs = copy found[visited]
-    visited += 1
-    for arm, before in beliefs {
-      if tracker.tracks[arm].state is :faulty(_) { continue }
-      for step in [-1, 1] {
-        after = after_step(before, step, sculpture.arms[arm])
-        if not is_safe(
-          sculpture,
-          beliefs,
-          arm,
-          min(before.low, after.low),
-          max(before.high, after.high),
-        ) {
-          continue
-        }
-
-        var next = copy beliefs
-        next[arm] = after
-        if seen.add(next) { found.push(next) }
-      }
-    }
-  }
-
-  found
-}
-
-// Returns the arms that are in the opening pose.
-fn posed_arms(sculpture: Sculpture, beliefs: [Belief]) -> Set<ArmId> {
-  var posed = Set<ArmId>()
-  for arm, belief in beliefs {
-    Arm { pose, overshoot, .. } = sculpture.arms[arm]
-    if belief.is_homed and belief.low == pose and belief.steps_down == overshoot { posed.add(arm) }
-  }
-
-  posed
-}
-
-// Follows the plan, and checks that each leg is safe.
-fn after_plan(tracker: Tracker, legs: [Leg]) -> List<Belief> {
-  sculpture = tracker.sculpture
-  var planned = beliefs_of(tracker)
-  for leg in legs {
-    before = planned[leg.arm]
-    end = leg.end
-    expect is_safe(
-      sculpture,
-      planned,
-      leg.arm,
-      min(before.low, end.range.low),
-      max(before.high, end.range.high),
-    )
-    planned[leg.arm] = Belief {
-      low: end.range.low,
-      high: end.range.high,
-      is_homed: end.is_homed,
-      steps_down: steps_down_at(end.range.low, before, sculpture.arms[leg.arm]),
-    }
-  }
-
-  planned
-}
-
-// A sequence only counts if it leaves the promised arms posed.
-fn expect_nothing_missed(tracker: Tracker, promised: [ArmId] = []) {
-  expect_best(tracker, promised, plan(tracker, promised))
-}
-
-fn expect_best(tracker: Tracker, promised: [ArmId], legs: [Leg]) {
-  sculpture = tracker.sculpture
-  possible = every_arrangement(tracker)
-
-  planned = after_plan(tracker, legs)
-  expect possible.has(planned)
-  posed = posed_arms(sculpture, planned)
-  expect promised.all(arm => posed.has(arm))
-  for beliefs in possible {
-    also_posed = posed_arms(sculpture, beliefs)
-    if not promised.all(arm => also_posed.has(arm)) { continue }
-
-    for arm, belief in beliefs { expect planned[arm].is_homed or not belief.is_homed }
-    expect not (also_posed.has_all(posed) and also_posed.size > posed.size)
-  }
-}
-
 test "with three arms, no safe sequence of steps could home or pose one more" {
   set_time_limit(120s)
   for seed in 0..1000 {
@@ -360,28 +264,6 @@ test "with three arms, no safe sequence of steps could home or pose one more" {
   }
 }
 
-// A run that's partway through, with some arms homed or moved, and some stalled, silent or lost.
-fn partway_through(edit rng: Rng, sculpture: Sculpture) -> Tracker {
-  var tracker = Tracker.new(sculpture)
-  for _ in 0..rng.below(10 * sculpture.arms.size) {
-    arm = rng.below(sculpture.arms.size)
-    steps = if rng.chance(0.6) { -1 - rng.below(3) } else { 1 + rng.below(3) }
-    reaches_switch = tracker.tracks[arm].range.low + steps <= 0
-    if not tracker.start(arm, steps) { continue }
-
-    reply: Reply = match rng.below(100) {
-      0 | 1 => :stalled
-      2 => :no_answer
-      3 => :hit_switch
-      else => if reaches_switch { :hit_switch } else { :finished }
-    }
-
-    tracker.finish(arm, reply)
-  }
-
-  tracker
-}
-
 // The model's work grows exponentially with the arms, so more of them get shorter travels.
 test "with four to six arms, no safe sequence of steps could home or pose one more" (seed: u64) {
   set_time_limit(120s)
@@ -390,16 +272,6 @@ test "with four to six arms, no safe sequence of steps could home or pose one mo
   expect_nothing_missed(
     partway_through(edit rng, samples.random_sculpture(edit rng, arm_count, travel))
   )
-}
-
-// Returns how many arms the plan leaves out, in a sculpture that has a way for all of them.
-fn count_left_out(sculpture: Sculpture) -> Int {
-  tracker = Tracker.new(sculpture)
-  legs = plan(tracker, promised: [])
-  var draft = Draft.new(tracker)
-  for leg in legs { expect draft.try_send(leg.arm, leg.target) }
-
-  sculpture.arms.size - posed_arms(sculpture, after_plan(tracker, legs)).size
 }
 
 // The seeds are fixed because the search has a limit, so some rare sculpture must be beyond it.
@@ -417,22 +289,6 @@ test "arms that have to stay close are all posed, however many turns it takes" (
   var rng = random.new(seed)
   (arm_count, band_count) = each((2, 100), (5, 30), (40, 10))
   expect count_left_out(samples.linked_row(edit rng, arm_count, band_count)) == 0
-}
-
-// What's known once the plan has been carried out with no faults.
-fn carried_out(take tracker: Tracker, max_work: Int = deep_work) -> Tracker {
-  for leg in plan(tracker, [], max_work) {
-    steps = if leg.finds_switch() {
-      -leg.from.range.high - 1
-    } else {
-      leg.target - leg.from.range.low
-    }
-
-    expect tracker.start(leg.arm, steps)
-    tracker.finish(leg.arm, if leg.target == 0 { :hit_switch } else { :finished })
-  }
-
-  tracker
 }
 
 test "after a helping hand, a posed arm only moves to make room, and isn't homed again" {
@@ -564,64 +420,6 @@ test "an arm goes on if its way is clear once a needless trip is left out" {
   expect draft.has_arrived(0, :pose)
 }
 
-// A slow, plain model of a plan that's carried out. It's none if some move isn't clear.
-fn replayed(tracker: Tracker, moves: [(ArmId, Int)]) -> List<Belief>? {
-  sculpture = tracker.sculpture
-  var beliefs = beliefs_of(tracker)
-  for (arm, target) in moves {
-    before = beliefs[arm]
-    step = if target == 0 { -before.high } else { target - before.low }
-    after = after_step(before, step, sculpture.arms[arm])
-    low = min(before.low, after.low)
-    if not is_safe(sculpture, beliefs, arm, low, max(before.high, after.high)) { return none }
-    beliefs[arm] = after
-  }
-
-  beliefs
-}
-
-// Tries each trip with every nearer target and with none, and also without the arm's next few.
-fn expect_no_needless_trip(tracker: Tracker) {
-  legs = plan(tracker, tracker.posed_arms())
-  moves = legs.map(leg => (leg.arm, Int(leg.target)))
-  planned = replayed(tracker, moves) else panic("the plan isn't clear")
-  posed = posed_arms(tracker.sculpture, planned)
-  for turn, leg in legs {
-    from = leg.from.range.low
-    var later = copy moves[turn + 1..], skipped = copy leg
-    while not skipped.finds_switch() {
-      for target in min(from, leg.target + 1)..=max(from, leg.target - 1) {
-        shorter: List<(ArmId, Int)> = if target == from { [] } else { [(leg.arm, target)] }
-        if replayed(tracker, moves[..turn] + shorter + later) is some(beliefs) {
-          expect not posed_arms(tracker.sculpture, beliefs).has_all(posed)
-        }
-      }
-
-      next = later.find_where(move => move.0 == leg.arm) else break
-      skipped = legs[legs.size - later.size + next]
-      _ = later.remove(next)
-    }
-  }
-}
-
-test "no trip could be left out or cut shorter, before help or after it" (seed: u64) {
-  set_time_limit(120s)
-  var rng = random.new(seed)
-  plain = each(
-    samples.random_sculpture(edit rng, arm_count: 4, travel: 30),
-    samples.solvable_sculpture(edit rng, arm_count: 4, travel: 20, reach: 3),
-    samples.linked_row(edit rng, arm_count: 3, band_count: 8),
-  )
-  sculpture = samples.with_overshoots(edit rng, plain, share: each(0.0, 0.5))
-  expect_no_needless_trip(Tracker.new(sculpture))
-
-  var tracker = carried_out(partway_through(edit rng, sculpture))
-  arm = rng.below(sculpture.arms.size)
-  _ = tracker.fix(arm)
-  expect tracker.put(arm, samples.random_span(edit rng, sculpture.arms[arm].travel, max_width: 2))
-  expect_no_needless_trip(tracker)
-}
-
 // There is a way for f, but only the deep search finds it.
 const hard_six = """
   arm a travel 12 near 11..12 pose 0
@@ -682,5 +480,5 @@ test "the deep search alone misses nothing that the slow model finds" (seed: u64
 
   var draft = Draft.new(tracker), work_left = deep_work
   for goal in Goal.all { _ = search_deeply(edit draft, goal, edit work_left) }
-  expect_best(tracker, [], draft.legs)
+  slow_model.expect_best(tracker, [], draft.legs)
 }

@@ -5,7 +5,7 @@ import ./draft { Draft }
 import ./sculpture { Arm, Collision, Sculpture, Zone }
 import ./simulator { Setup, Trouble }
 import ./span { Span }
-import ./tracker { State, Track, Tracker }
+import ./tracker { Reply, State, Track, Tracker }
 
 // What's known of the described sculpture before any arm has moved.
 pub fn tracker_for(text: Str) -> Tracker { Tracker.new(description.parse(text).sculpture) }
@@ -175,4 +175,26 @@ pub fn random_setup(edit rng: Rng) -> Setup {
 // All of a track but its trail, which only claims can read or compare.
 pub fn facts(track: Track) -> (Span, Bool, State, Int) {
   (track.range, track.is_homed, track.state, track.peak)
+}
+
+// A run that's partway through, with some arms homed or moved, and some stalled, silent or lost.
+pub fn partway_through(edit rng: Rng, sculpture: Sculpture) -> Tracker {
+  var tracker = Tracker.new(sculpture)
+  for _ in 0..rng.below(10 * sculpture.arms.size) {
+    arm = rng.below(sculpture.arms.size)
+    steps = if rng.chance(0.6) { -1 - rng.below(3) } else { 1 + rng.below(3) }
+    reaches_switch = tracker.tracks[arm].range.low + steps <= 0
+    if not tracker.start(arm, steps) { continue }
+
+    reply: Reply = match rng.below(100) {
+      0 | 1 => :stalled
+      2 => :no_answer
+      3 => :hit_switch
+      else => if reaches_switch { :hit_switch } else { :finished }
+    }
+
+    tracker.finish(arm, reply)
+  }
+
+  tracker
 }
