@@ -111,26 +111,6 @@ test "a bad overshoot line is refused, with its number" with scenarios {
   })
 }
 
-// Kite only stalls above heron once heron has come down, and wren can't get home past a posed
-// heron.
-test "a posed arm doesn't make room if its overshoot is now blocked" with scenarios {
-  described = """
-    arm heron travel 900 near 0 pose 200
-    arm kite  travel 900 near 0 pose 500
-    arm wren  travel 900 near 0 pose 0
-    collide heron 210..900 with kite 400..500
-    collide heron 200..900 with wren 100
-    overshoot heron 20
-    simulate kite stalling after 420
-    """
-  with_tool(() => {
-    result = run_with_hands(described, "put wren 150\ngo\n")
-    expect result.stdout.starts_with("In the opening pose: 2 of 3\n  heron  at 200\n")
-    expect result.stdout.count("In the opening pose: 1 of 3\n  heron  at 200\n") == 2
-    expect result.stdout.ends_with("  wren  at 150  found no way past heron to its switch\n")
-  })
-}
-
 test "a pause warns of each arm that may still be moving, until it's fixed" with scenarios {
   described = """
     arm kite travel 900 near 500..560 pose 100
@@ -206,88 +186,6 @@ test "whatever is typed, each pause ends by warning of just the silent arms" (se
     }
 
     expect not pauses[pauses.size - 1].contains("Careful")
-  })
-}
-
-const blocked_overshoot = """
-  arm heron travel 100 near 0..5 pose 50
-  arm kite travel 100 near 0..5 pose 10
-  arm wren travel 100 near 0..5 pose 95
-  collide heron 60..100 with kite 80..100
-  collide heron 40..100 with wren 40..60
-  overshoot heron 20
-  simulate kite stalling after 0
-
-  """
-
-const before_kite_is_put = """
-  In the opening pose: 2 of 3
-    heron  at 50
-    wren   at 95
-  Stalled: 1 of 3
-    kite  at 0..5
-  Need a helping hand: 0 of 3
-  Help kite: holds up 0
-  Waiting for go
-
-  """
-
-const heron_stays = """
-  In the opening pose: 1 of 3
-    heron  at 50
-  Stalled: 1 of 3
-    kite  at 90
-  Need a helping hand: 1 of 3
-    wren  at 70  found no way past heron to its switch
-  Help kite: holds up 0
-  Waiting for go
-
-  """
-
-test "a posed arm that couldn't get back stays, and its neighbor waits for help" with scenarios {
-  described = blocked_overshoot + "collide wren 90..100 with kite 80..100\n"
-  with_tool(() => {
-    expect run_with_hands(described, "put kite 90\nput wren 70\ngo\nfix kite\ngo\n")
-      == CommandResult {
-        stdout: """
-          {before_kite_is_put}kite is at 90, and might be touching wren
-          wren is at 70
-          {heron_stays}kite is fixed
-          In the opening pose: 3 of 3
-            heron  at 50
-            kite   at 10
-            wren   at 95
-          Stalled: 0 of 3
-          Need a helping hand: 0 of 3
-
-          """,
-      }
-  })
-}
-
-test "putting the posed arm makes the trade" with scenarios {
-  traded = """
-    In the opening pose: 1 of 3
-      wren  at 95
-    Stalled: 1 of 3
-      kite  at 90
-    Need a helping hand: 1 of 3
-      heron  at 0  can't get past kite to its pose
-
-    """
-  with_tool(() => {
-    expect run_with_hands(blocked_overshoot, "put kite 90\nput wren 70\ngo\nput heron 50\ngo\n")
-      == CommandResult {
-        exit_code: 1,
-        stdout: """
-          {before_kite_is_put}kite is at 90
-          wren is at 70
-          {heron_stays}heron is at 50
-          {traded}Help kite: holds up 1
-          Waiting for go
-          {traded}
-          """,
-      }
   })
 }
 

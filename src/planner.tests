@@ -3,13 +3,12 @@ import ./report
 import ./samples { draft_for, partway_through, tracker_for }
 import ./sculpture { Arm, Sculpture }
 import ./slow_model
-import ./span { Span }
 import ./tracker { Reply, Track }
 
 // The plan for a sculpture, with a word such as "a>0" for each leg.
 fn plan_for(text: Str, max_work: Int = deep_work) -> Text { plan_from(tracker_for(text), max_work) }
 
-fn plan_from(tracker: Tracker, max_work: Int = deep_work) -> Text {
+pub fn plan_from(tracker: Tracker, max_work: Int = deep_work) -> Text {
   legs = plan(tracker, tracker.posed_arms(), max_work)
   legs.map(leg => "{tracker.sculpture.arms[leg.arm].name}>{leg.target}").join(" ")
 }
@@ -40,7 +39,7 @@ fn count_left_out(sculpture: Sculpture) -> Int {
   sculpture.arms.size - slow_model.count_posed(tracker, legs)
 }
 
-fn expect_nothing_missed(tracker: Tracker, promised: [ArmId] = []) {
+pub fn expect_nothing_missed(tracker: Tracker, promised: [ArmId] = []) {
   slow_model.expect_best(tracker, promised, plan(tracker, promised))
 }
 
@@ -251,74 +250,6 @@ test "an arm is homed and posed although five others have to make room" {
   expect legs.contains("c>0 c>4")
 }
 
-test "with three arms, no safe sequence of steps could home or pose one more" {
-  set_time_limit(120s)
-  for seed in 0..1000 {
-    var rng = random.new(seed)
-    var tracker = Tracker.new(samples.random_sculpture(edit rng, arm_count: 3, travel: 7))
-    expect_nothing_missed(tracker)
-    if tracker.start(0, -1) {
-      tracker.finish(0, :stalled)
-      expect_nothing_missed(tracker)
-    }
-  }
-}
-
-// The model's work grows exponentially with the arms, so more of them get shorter travels.
-test "with four to six arms, no safe sequence of steps could home or pose one more" (seed: u64) {
-  set_time_limit(120s)
-  var rng = random.new(seed)
-  (arm_count, travel) = each((4, 5), (5, 4), (6, 3))
-  expect_nothing_missed(
-    partway_through(edit rng, samples.random_sculpture(edit rng, arm_count, travel))
-  )
-}
-
-// The seeds are fixed because the search has a limit, so some rare sculpture must be beyond it.
-test "in crowded sculptures that have a way, no arm is left out" {
-  set_time_limit(120s)
-  (arm_count, reach, count) = each((4, 3, 25), (6, 5, 300), (8, 7, 25), (40, 1, 25), (40, 2, 25))
-  for seed in 0..count {
-    var rng = random.new(seed)
-    expect count_left_out(samples.solvable_sculpture(edit rng, arm_count, travel: 12, reach)) == 0
-  }
-}
-
-test "arms that have to stay close are all posed, however many turns it takes" (seed: u64) {
-  set_time_limit(120s)
-  var rng = random.new(seed)
-  (arm_count, band_count) = each((2, 100), (5, 30), (40, 10))
-  expect count_left_out(samples.linked_row(edit rng, arm_count, band_count)) == 0
-}
-
-test "after a helping hand, a posed arm only moves to make room, and isn't homed again" {
-  var tracker = carried_out(tracker_for("""
-    arm a travel 99 near 0 pose 10
-    arm b travel 99 near 0 pose 50
-    arm c travel 99 near 0 pose 50
-    collide a 20..30 with b 40..55
-    """))
-  (position, legs) = each((15, "a>0 a>10"), (60, "b>56 a>0 a>10 b>50"))
-  expect tracker.put(0, Span.at(position))
-  expect plan_from(tracker) == legs
-}
-
-test "after a helping hand, no safe sequence of steps could home or pose one more" (seed: u64) {
-  set_time_limit(120s)
-  var rng = random.new(seed)
-  (arm_count, travel) = each((3, 7), (4, 5))
-  sculpture = samples.random_sculpture(edit rng, arm_count, travel)
-  var tracker = carried_out(partway_through(edit rng, sculpture))
-  for arm in 0..arm_count {
-    if rng.chance(0.5) { _ = tracker.fix(arm) }
-    if rng.chance(0.3) {
-      _ = tracker.put(arm, samples.random_span(edit rng, travel, max_width: 2))
-    }
-  }
-
-  expect_nothing_missed(tracker)
-}
-
 test "an arm with an overshoot goes past its pose once it's homed, wherever it started" {
   expect plan_for("arm a travel 99 near 90 pose 50\novershoot a 49") == "a>0 a>99 a>50"
   expect plan_for("arm a travel 99 near 90 pose 0\novershoot a 1") == "a>0 a>1 a>0"
@@ -356,59 +287,6 @@ test "two arms come down by turns" {
     overshoot b 20
     """)
     == "a>0 b>0 b>6 a>20 b>20 b>19 a>0 b>0"
-}
-
-test "with overshoots, no safe sequence of steps could home or pose one more" (seed: u64) {
-  set_time_limit(120s)
-  var rng = random.new(seed)
-  (arm_count, travel) = each((2, 12), (3, 6), (4, 3))
-  plain = samples.random_sculpture(edit rng, arm_count, travel)
-  sculpture = samples.with_overshoots(edit rng, plain, share: 0.7)
-  expect_nothing_missed(Tracker.new(sculpture))
-  expect_nothing_missed(partway_through(edit rng, sculpture))
-}
-
-test "arms that have to stay close are all posed, however far they have to overshoot" (seed: u64) {
-  set_time_limit(120s)
-  var rng = random.new(seed)
-  (arm_count, band_count) = each((2, 100), (5, 30), (40, 10))
-  row = samples.linked_row(edit rng, arm_count, band_count)
-  share = if rng.chance(0.5) { 0.2 } else { 1.0 }
-  expect count_left_out(samples.with_overshoots(edit rng, row, share)) == 0
-}
-
-test "when overshoots get blocked, no sequence that brings posed arms back does better" (
-  seed: u64,
-) {
-  set_time_limit(120s)
-  var rng = random.new(seed)
-  trio = samples.solvable_sculpture(edit rng, arm_count: 3, travel: 6, reach: 2)
-  sculpture = samples.with_blocker(samples.with_overshoots(edit rng, trio, share: 0.8))
-  var tracker = carried_out(Tracker.new(sculpture))
-  expect tracker.start(3, -1)
-  tracker.finish(3, :stalled)
-  expect tracker.put(3, Span.at(2 + rng.below(4)))
-  expect tracker.put(rng.below(3), Span.at(rng.below(7)))
-  expect_nothing_missed(tracker, tracker.posed_arms())
-}
-
-// At its switch, b is in the way of a's return.
-test "an arm finds its switch and leaves again, so that a posed one can get back" {
-  var tracker = carried_out(tracker_for("""
-    arm a travel 99 near 0 pose 50
-    arm b travel 99 near 0 pose 20
-    arm c travel 99 near 0 pose 50
-    arm d travel 99 near 0 pose 90
-    arm e travel 99 near 0 pose 0
-    collide a 40..99 with b 0..9
-    collide c 40..99 with d 40..60
-    collide c 60..99 with e 90
-    overshoot c 20
-    """))
-  expect tracker.start(4, -1)
-  tracker.finish(4, :stalled)
-  for (arm, position) in [(1, 20), (3, 90), (4, 90)] { expect tracker.put(arm, Span.at(position)) }
-  expect plan_from(tracker) == "a>39 b>0 b>10 a>50 b>20"
 }
 
 // Whoever sent b to 60 didn't need it there, and a was given up on meanwhile.
@@ -481,4 +359,79 @@ test "the deep search alone misses nothing that the slow model finds" (seed: u64
   var draft = Draft.new(tracker), work_left = deep_work
   for goal in Goal.all { _ = search_deeply(edit draft, goal, edit work_left) }
   slow_model.expect_best(tracker, [], draft.legs)
+}
+
+test "with three arms, no safe sequence of steps could home or pose one more" {
+  set_time_limit(120s)
+  for seed in 0..1000 {
+    var rng = random.new(seed)
+    var tracker = Tracker.new(samples.random_sculpture(edit rng, arm_count: 3, travel: 7))
+    expect_nothing_missed(tracker)
+    if tracker.start(0, -1) {
+      tracker.finish(0, :stalled)
+      expect_nothing_missed(tracker)
+    }
+  }
+}
+
+// The model's work grows exponentially with the arms, so more of them get shorter travels.
+test "with four to six arms, no safe sequence of steps could home or pose one more" (seed: u64) {
+  set_time_limit(120s)
+  var rng = random.new(seed)
+  (arm_count, travel) = each((4, 5), (5, 4), (6, 3))
+  expect_nothing_missed(
+    partway_through(edit rng, samples.random_sculpture(edit rng, arm_count, travel))
+  )
+}
+
+test "after a helping hand, no safe sequence of steps could home or pose one more" (seed: u64) {
+  set_time_limit(120s)
+  var rng = random.new(seed)
+  (arm_count, travel) = each((3, 7), (4, 5))
+  sculpture = samples.random_sculpture(edit rng, arm_count, travel)
+  var tracker = carried_out(partway_through(edit rng, sculpture))
+  for arm in 0..arm_count {
+    if rng.chance(0.5) { _ = tracker.fix(arm) }
+    if rng.chance(0.3) {
+      _ = tracker.put(arm, samples.random_span(edit rng, travel, max_width: 2))
+    }
+  }
+
+  expect_nothing_missed(tracker)
+}
+
+test "with overshoots, no safe sequence of steps could home or pose one more" (seed: u64) {
+  set_time_limit(120s)
+  var rng = random.new(seed)
+  (arm_count, travel) = each((2, 12), (3, 6), (4, 3))
+  plain = samples.random_sculpture(edit rng, arm_count, travel)
+  sculpture = samples.with_overshoots(edit rng, plain, share: 0.7)
+  expect_nothing_missed(Tracker.new(sculpture))
+  expect_nothing_missed(partway_through(edit rng, sculpture))
+}
+
+// The seeds are fixed because the search has a limit, so some rare sculpture must be beyond it.
+test "in crowded sculptures that have a way, no arm is left out" {
+  set_time_limit(120s)
+  (arm_count, reach, count) = each((4, 3, 25), (6, 5, 300), (8, 7, 25), (40, 1, 25), (40, 2, 25))
+  for seed in 0..count {
+    var rng = random.new(seed)
+    expect count_left_out(samples.solvable_sculpture(edit rng, arm_count, travel: 12, reach)) == 0
+  }
+}
+
+test "arms that have to stay close are all posed, however many turns it takes" (seed: u64) {
+  set_time_limit(120s)
+  var rng = random.new(seed)
+  (arm_count, band_count) = each((2, 100), (5, 30), (40, 10))
+  expect count_left_out(samples.linked_row(edit rng, arm_count, band_count)) == 0
+}
+
+test "arms that have to stay close are all posed, however far they have to overshoot" (seed: u64) {
+  set_time_limit(120s)
+  var rng = random.new(seed)
+  (arm_count, band_count) = each((2, 100), (5, 30), (40, 10))
+  row = samples.linked_row(edit rng, arm_count, band_count)
+  share = if rng.chance(0.5) { 0.2 } else { 1.0 }
+  expect count_left_out(samples.with_overshoots(edit rng, row, share)) == 0
 }

@@ -146,30 +146,3 @@ test "whatever the motors say, the run ends and the report names each arm once" 
     report.expect_blockers_named(tracker)
   }
 }
-
-// The loner's stall is in nobody's way, but it forces a new plan at any point of a run.
-test "an arm that's posed in one pause is posed in the next, unless it's put" (seed: u64) {
-  set_time_limit(120s)
-  var rng = random.new(seed)
-  trio = samples.solvable_sculpture(edit rng, arm_count: 3, travel: 12, reach: 2)
-  blocked = samples.with_blocker(samples.with_overshoots(edit rng, trio, share: 0.8))
-  loner = Arm { name: "loner", travel: 99, rough_range: Span.at(99), pose: 99 }
-  sculpture = Sculpture { ..blocked, arms: blocked.arms + [loner] }
-  var tracker = Tracker.new(sculpture), setups = List.filled(5, Setup {})
-  setups[3].trouble = :stalls_after(0)
-  for _ in 0..8 {
-    setups[4].trouble = :stalls_after(rng.below(30))
-    for arm, track in tracker.tracks { setups[arm].position = track.range.high }
-
-    before = copy tracker
-    machine = Machine.new(sculpture, setups, edit rng)
-    tracker = wake_machine(machine, before, stride: 3).tracker
-    for id, arm in sculpture.arms {
-      if before.tracks[id].is_posed(arm) { expect tracker.tracks[id].is_posed(arm) }
-    }
-
-    expect tracker.put(rng.below(3), Span.at(rng.below(13)))
-    expect tracker.put(3, Span.at(rng.below(6)))
-    expect tracker.fix(4) and tracker.put(4, Span.at(99))
-  }
-}
