@@ -54,6 +54,28 @@ test "the description comes from a file or from standard input" with scenarios {
   })
 }
 
+test "a description may have tabs, CR LF and no last line break" with scenarios {
+  input = [
+    "arm heron travel 99 near 0 pose 80",
+    "arm\twren travel 99 near 0 pose 0  # rests on its switch",
+    "",
+    "collide heron 10..20 with wren 0..30",
+    "collide heron 50..99 with wren 20..50",
+  ].join("\r\n")
+  with_tool(() => {
+    expect run_command("- --speed 100000 -q", input: input) == CommandResult {
+      stdout: """
+        In the opening pose: 2 of 2
+          heron  at 80
+          wren   at 0
+        Stalled: 0 of 2
+        Need a helping hand: 0 of 2
+
+        """,
+    }
+  })
+}
+
 // One after another, their moves would take about two minutes.
 test "the forty example arms are posed within ten seconds, wherever they start" (seed: u64)
     with scenarios {
@@ -222,5 +244,20 @@ test "a crowded sculpture is posed although the way takes a long search" with sc
 
         """,
     }
+  })
+}
+
+test "an overshoot that doesn't fit is refused, and so is a pose that collides" with scenarios {
+  too_far = "arm heron travel 900 near 300..400 pose 880\novershoot heron 21\n"
+  colliding = """
+    arm heron travel 900 near 300..400 pose 200
+    arm wren travel 900 near 0..50 pose 600
+    collide heron 100..200 with wren 600..700
+    """
+  with_tool(() => {
+    expect run_quietly(too_far)
+      == refusal("line 2: 21 above its pose goes past the end of heron's travel, at 900")
+    expect run_quietly(colliding)
+      == refusal("line 3: heron and wren would collide in the opening pose")
   })
 }

@@ -1,7 +1,7 @@
 // Arms that have to come down to their poses. These tests run the real main.
 import sim
 import server/scenarios { CommandResult, wait }
-import ./main { run_quietly, run_with_hands, start_on, with_tool }
+import ./main { run_on, run_quietly, run_with_hands, start_on, with_tool }
 
 test "arms with overshoots are posed, although one has to make room" with scenarios {
   described = """
@@ -97,6 +97,24 @@ test "a pose of 0 has its overshoot too, after the switch" with scenarios {
 
         """,
     }
+  })
+}
+
+test "an overshoot can go as far as a motor can count" with scenarios {
+  described = """
+    arm heron travel 4294967295 near 0..4294967295 pose 4294967294
+    overshoot heron 1
+    """
+  with_tool(() => {
+    result = run_on(described, "--speed 1000000000000 --stride 4294967295")
+    expect result.exit_code == 0 and result.stderr.contains("heron overshot to 4294967295")
+    expect result.stdout == """
+      In the opening pose: 1 of 1
+        heron  at 4294967294
+      Stalled: 0 of 1
+      Need a helping hand: 0 of 1
+
+      """
   })
 }
 

@@ -1,5 +1,5 @@
 import server/scenarios { CommandResult, run_command }
-import ./main { with_tool }
+import ./main { run_quietly, with_tool }
 import ./simulator { wake_with_troubles }
 
 pub fn expect_each_arm_once(tracker: Tracker) {
@@ -53,6 +53,33 @@ test "the report says what became of each arm, and why" with scenarios {
           owl    at 0         can't get past kite to its pose
           crow   at 100..200  might be touching rook
           rook   at 100..200  might be touching crow
+
+        """,
+    }
+  })
+}
+
+test "an arm's reason names each neighbor that it might be touching" with scenarios {
+  described = """
+    arm heron travel 900 near 300..400 pose 200
+    arm wren travel 900 near 100..150 pose 600
+    arm kite travel 900 near 500..560 pose 100
+    arm owl travel 900 near 151..160 pose 160
+    collide heron 400..450 with wren 150..200
+    collide kite 560..600 with heron 250..300
+    collide owl 161..170 with heron 300..400
+    """
+  with_tool(() => {
+    expect run_quietly(described) == CommandResult {
+      exit_code: 1,
+      stdout: """
+        In the opening pose: 1 of 4
+          owl  at 160
+        Stalled: 0 of 4
+        Need a helping hand: 3 of 4
+          heron  at 300..400  might be touching wren, kite
+          wren   at 100..150  might be touching heron
+          kite   at 500..560  might be touching heron
 
         """,
     }

@@ -74,6 +74,50 @@ test "a fixed arm carries on, and no more is read once every arm is posed" with 
   })
 }
 
+test "an arm that's behind two stalled ones waits until both are fixed" with scenarios {
+  described = """
+    arm kite travel 900 near 500..560 pose 100
+    arm rook travel 900 near 20..30 pose 300
+    arm owl travel 900 near 0 pose 700
+    collide kite 450..600 with owl 1..650
+    collide rook 0..40 with owl 1..600
+    simulate kite stalling after 0
+    simulate rook without switch
+    """
+  with_tool(() => {
+    expect run_with_hands(described, "fix rook\ngo\nfix kite\ngo\n") == CommandResult {
+      stdout: """
+        In the opening pose: 0 of 3
+        Stalled: 2 of 3
+          kite  at 450..560
+          rook  at 0..30
+        Need a helping hand: 1 of 3
+          owl  at 0  can't get past kite, rook to its pose
+        Help kite: holds up 1
+        Help rook: holds up 1
+        Waiting for go
+        rook is fixed
+        In the opening pose: 1 of 3
+          rook  at 300
+        Stalled: 1 of 3
+          kite  at 450..560
+        Need a helping hand: 1 of 3
+          owl  at 0  can't get past kite to its pose
+        Help kite: holds up 1
+        Waiting for go
+        kite is fixed
+        In the opening pose: 3 of 3
+          kite  at 100
+          rook  at 300
+          owl   at 700
+        Stalled: 0 of 3
+        Need a helping hand: 0 of 3
+
+        """,
+    }
+  })
+}
+
 test "a stalled arm that's put aside lets its neighbor by, and is still stalled" with scenarios {
   aside = """
     In the opening pose: 3 of 4
@@ -147,6 +191,76 @@ test "arms that might be touching are told apart, a pair in each pause" with sce
           tern  at 400
         Stalled: 0 of 5
         Need a helping hand: 0 of 5
+
+        """,
+    }
+  })
+}
+
+test "a range that's narrowed by one step can free two healthy arms" with scenarios {
+  described = """
+    arm heron travel 99 near 50..60 pose 99
+    arm wren travel 50 near 20..30 pose 50
+    collide heron 10..20 with wren 0..40
+    collide heron 21..98 with wren 5..10
+    """
+  with_tool(() => {
+    expect run_with_hands(described, "put wren 21..30\ngo\n") == CommandResult {
+      stdout: """
+        In the opening pose: 0 of 2
+        Stalled: 0 of 2
+        Need a helping hand: 2 of 2
+          heron  at 50..60  found no way past wren to its switch
+          wren   at 20..30  found no way past heron to its switch
+        Waiting for go
+        wren is at 21..30
+        In the opening pose: 2 of 2
+          heron  at 99
+          wren   at 50
+        Stalled: 0 of 2
+        Need a helping hand: 0 of 2
+
+        """,
+    }
+  })
+}
+
+test "a posed arm stays posed when a neighbor is put against it" with scenarios {
+  described = """
+    arm heron travel 900 near 0 pose 200
+    arm wren travel 900 near 0 pose 600
+    arm kite travel 900 near 500 pose 100
+    collide heron 150..250 with wren 300..400
+    simulate kite stalling after 0
+    """
+  with_tool(() => {
+    expect run_with_hands(described, "put wren 350\ngo\n") == CommandResult {
+      exit_code: 1,
+      stdout: """
+        In the opening pose: 2 of 3
+          heron  at 200
+          wren   at 600
+        Stalled: 1 of 3
+          kite  at 450..500
+        Need a helping hand: 0 of 3
+        Help kite: holds up 0
+        Waiting for go
+        wren is at 350, and might be touching heron
+        In the opening pose: 1 of 3
+          heron  at 200
+        Stalled: 1 of 3
+          kite  at 450..500
+        Need a helping hand: 1 of 3
+          wren  at 350  might be touching heron
+        Help wren: holds up 0
+        Help kite: holds up 0
+        Waiting for go
+        In the opening pose: 1 of 3
+          heron  at 200
+        Stalled: 1 of 3
+          kite  at 450..500
+        Need a helping hand: 1 of 3
+          wren  at 350  might be touching heron
 
         """,
     }
