@@ -3,7 +3,8 @@
 // A leg needn't wait for all of the legs before it, but only for those whose sweeps could meet its
 // own. Moves are short so that an arm frees the space behind it as it goes, and so that one that
 // stops answering blocks as little as possible.
-import ./draft { Leg, Place }
+import ./draft { Leg }
+import ./layout { Place }
 import ./sculpture { ArmId, Hazard }
 import ./span { Position, Span, max_position }
 import ./tracker { Fault, Reply, Steps, Tracker, keeps_faults, learns_nothing, only_changed }

@@ -1,5 +1,5 @@
 import random { Rng }
-import ./draft { Draft }
+import ./layout { Layout }
 import ./planner
 import ./report
 import ./samples { tracker_for }
@@ -161,7 +161,7 @@ test "with no faults, the arms end where the plan leaves them" (seed: u64) {
   for leg in planner.plan(Tracker.new(sculpture), promised: []) { places[leg.arm] = leg.end }
 
   tracker = rehearse(edit rng, sculpture, fault_chance: 0.0)
-  expect Draft.new(tracker).places == places
+  expect Layout.new(tracker).places == places
 }
 
 test "real arms never touch or get stuck where they have to take turns" (seed: u64) {

@@ -3,7 +3,8 @@
 // Following the route that has got nearest wastes most of its tries on arms that don't matter. This
 // search prefers whatever is new: it counts how often it has seen each pair of neighbors in each
 // pair of places, and goes on from the arrangement with the rarest pair.
-import ./draft { Draft, Errand, Place }
+import ./draft { Draft, Errand }
+import ./layout { Layout, Place }
 import ./sculpture { ArmId }
 import ./search { Verdict }
 import ./span { Position }
@@ -24,10 +25,10 @@ pub fn carry_out(edit draft: Draft, errand: Errand, edit work_left: Int) -> Verd
   patience = work_left / 4
   var group = List<Member>(), joining: List<ArmId> = [errand.arm]
   while work_left > 0 {
-    group.append(joining.map(arm => Member.new(draft, arm)))
-    work_left -= work_to_join * joining.sum(arm => draft.hazards[arm].size)
+    group.append(joining.map(arm => Member.new(draft.layout, arm)))
+    work_left -= work_to_join * joining.sum(arm => draft.layout.hazards[arm].size)
 
-    var explorer = Explorer.new(draft, errand, group)
+    var explorer = Explorer.new(draft.layout, errand, group)
     route = explorer.explore(patience, work_left)
     work_left -= explorer.work
     if route is some(steps) {
@@ -50,23 +51,23 @@ data Member {
   homed_stops: List<Position>,
 }
 
-fn Member.new(draft: Draft, arm: ArmId) -> Member {
-  range = draft.places[arm].range
-  described = draft.sculpture.arms[arm]
+fn Member.new(layout: Layout, arm: ArmId) -> Member {
+  range = layout.places[arm].range
+  described = layout.sculpture.arms[arm]
   Member {
     arm,
-    neighbors: Set.of(draft.hazards[arm].map(hazard => hazard.neighbor.arm)).keys(),
-    rough_stops: havens(draft, arm, width: range.high - range.low),
-    homed_stops: havens(draft, arm, width: 0) + [described.pose, described.top()],
+    neighbors: Set.of(layout.hazards[arm].map(hazard => hazard.neighbor.arm)).keys(),
+    rough_stops: havens(layout, arm, width: range.high - range.low),
+    homed_stops: havens(layout, arm, width: 0) + [described.pose, described.top()],
   }
 }
 
 // The switch, and each stop where the arm has just left a zone, and can't leave another above
 // without entering one. From anywhere else it can get to one of these without entering a zone.
-fn havens(draft: Draft, arm: ArmId, width: Int) -> List<Position> {
-  highest = draft.sculpture.arms[arm].travel - width
+fn havens(layout: Layout, arm: ArmId, width: Int) -> List<Position> {
+  highest = layout.sculpture.arms[arm].travel - width
   var edges = List<(Int, Bool)>()  // Where a zone's edge is, and whether it's left there.
-  for hazard in draft.hazards[arm] {
+  for hazard in layout.hazards[arm] {
     edges.extend([(hazard.own.low - width, false), (hazard.own.high + 1, true)])
   }
 
@@ -98,7 +99,7 @@ data Shortfall { arms: Int = 0, steps: Int = 0 }
 
 // Arrangements and pairs are remembered by their hashes. A clash could only hide a way.
 type Explorer {
-  draft: read Draft,
+  layout: read Layout,
   errand: read Errand,
   group: [Member],
   could_join: List<Bool>,
@@ -111,13 +112,13 @@ type Explorer {
   work: Int = 0,
 }
 
-fn Explorer.new(draft: Draft, errand: Errand, group: [Member]) -> Explorer {
-  var could_join = copy draft.is_movable
+fn Explorer.new(layout: Layout, errand: Errand, group: [Member]) -> Explorer {
+  var could_join = copy layout.is_movable
   for member in group { could_join[member.arm] = false }
 
-  start = Step { previous: 0, arm: errand.arm, place: draft.places[errand.arm] }
-  work = work_per_arm * draft.places.size
-  Explorer { draft, errand, group, could_join, places: draft.places, steps: [start], work }
+  start = Step { previous: 0, arm: errand.arm, place: layout.places[errand.arm] }
+  work = work_per_arm * layout.places.size
+  Explorer { layout, errand, group, could_join, places: layout.places, steps: [start], work }
 }
 
 // Returns none at a dead end or at the limit, or if its patience is used up and others could help.
@@ -148,7 +149,7 @@ fn Explorer.steps_to(self, last: Size) -> List<Step> {
 fn Explorer.extend(edit self, previous: Size) -> Size? {
   route = @steps_to(previous)
   @work += work_per_lead + 2 * route.size
-  for member in @group { @places[member.arm] = @draft.places[member.arm] }
+  for member in @group { @places[member.arm] = @layout.places[member.arm] }
   for step in route { @places[step.arm] = step.place }
 
   var arrangement: u64 = 0, total = Shortfall {}
@@ -161,20 +162,20 @@ fn Explorer.extend(edit self, previous: Size) -> Size? {
   for member in @group {
     arm = member.arm
     from = copy @places[arm]
-    room = @draft.room(arm, @places)
+    room = @layout.room(arm, @places)
     for wall in [room.below, room.above] {
       if wall is some(other) and @could_join[other] { @others.add(other) }
     }
 
     stops = if from.is_homed { member.homed_stops[..] } else { member.rough_stops[..] }
-    @work += work_per_arm + @draft.hazards[arm].size + stops.size
+    @work += work_per_arm + @layout.hazards[arm].size + stops.size
     others_arrangement = arrangement ^ hash(arm, from)
     others_total = total.minus(@shortfall(arm, from))
     for stop in stops {
       if not room.fits(from.sweep_to(stop)) { continue }
 
       @work += work_per_stop
-      place = from.sent_to(stop, @draft.sculpture.arms[arm])
+      place = from.sent_to(stop, @layout.sculpture.arms[arm])
       if not @seen.add(others_arrangement ^ hash(arm, place)) { continue }
 
       @steps.push(Step { previous, arm, place })
@@ -215,7 +216,7 @@ fn Explorer.add_lead(edit self, moved: Member, place: Place, left: Shortfall) {
 
 fn Explorer.shortfall(self, arm: ArmId, place: Place) -> Shortfall {
   goal = @errand.goals[arm] else return Shortfall {}
-  described = @draft.sculpture.arms[arm]
+  described = @layout.sculpture.arms[arm]
   if place.has_reached(goal, described) { return Shortfall {} }
   Shortfall { arms: 1, steps: place.steps_to(goal, described) }
 }

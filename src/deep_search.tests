@@ -3,7 +3,7 @@ import ./samples { draft_for }
 fn havens_among(zones: [Str]) -> List<Position> {
   lines = zones.map(zone => "collide a {zone} with b 5\n").join("")
   text = "arm a travel 9 near 0 pose 0\narm b travel 9 near 0 pose 0\n{lines}"
-  havens(draft_for(text), arm: 0, width: 0)
+  havens(draft_for(text).layout, arm: 0, width: 0)
 }
 
 test havens_among {

@@ -1,5 +1,5 @@
 // Tells the sculptor which arm to go to first.
-import ./draft { Draft }
+import ./layout { Layout }
 import ./report
 import ./sculpture { ArmId }
 import ./tracker { Tracker }
@@ -7,7 +7,7 @@ import ./tracker { Tracker }
 // Has a line for each arm that has failed or might be touching, with the one that holds up the most
 // arms first. None of them may be moving.
 pub fn text(tracker: Tracker) -> Text {
-  layout = Draft.new(tracker)
+  layout = Layout.new(tracker)
   var to_help = List<ArmId>(), named_by = List.filled(tracker.tracks.size, List<ArmId>())
   for id, track in tracker.tracks {
     reason = report.reason_for(tracker, layout, id, was_interrupted: false)

@@ -1,6 +1,7 @@
 // Clears an arm's way by nudging its neighbors aside, which may nudge their own neighbors in turn.
 // It's quick even on a long chain of arms, but can miss a way that needs them to take turns.
-import ./draft { Draft, Errand, Place }
+import ./draft { Draft, Errand }
+import ./layout { Layout, Place }
 import ./sculpture { ArmId, Hazard }
 import ./span { Position, Span }
 
@@ -21,7 +22,7 @@ pub fn carry_out(edit draft: Draft, errand: Errand, pace: Pace) -> Bool {
   var tried: Tried = Set()
   while next_to_send(draft, errand, start, pace) is some(arm) {
     goal = errand.goals[arm] else panic("an arm with no goal is off target")
-    target = draft.next_target(arm, goal)
+    target = draft.layout.next_target(arm, goal)
     was_sent = match pace {
       :in_one_go => send(edit draft, arm, target, edit tried)
       :stop_by_stop => tried.add((arm, target)) and send_by_stops(edit draft, arm, target)
@@ -43,7 +44,7 @@ fn next_to_send(draft: Draft, errand: Errand, start: Size, pace: Pace) -> ArmId?
   // Arms that have to stay close would keep pulling each other up out of their poses. So one that
   // has been pulled up finishes its overshoot at once, and they come down together.
   if pace is :stop_by_stop {
-    pulled_up = draft.legs[start..].last_where(leg => is_partway_up(draft, errand, leg.arm))
+    pulled_up = draft.legs[start..].last_where(leg => is_partway_up(draft.layout, errand, leg.arm))
     if pulled_up is some(leg) { return leg.arm }
   }
 
@@ -51,15 +52,15 @@ fn next_to_send(draft: Draft, errand: Errand, start: Size, pace: Pace) -> ArmId?
   draft.legs[start..].last_where(leg => draft.is_off_target(errand, leg.arm))?.arm
 }
 
-fn is_partway_up(draft: Draft, errand: Errand, arm: ArmId) -> Bool {
+fn is_partway_up(layout: Layout, errand: Errand, arm: ArmId) -> Bool {
   goal = errand.goals[arm] else return false
-  draft.last_target(arm, goal) < draft.places[arm].range.low < draft.next_target(arm, goal)
+  layout.last_target(arm, goal) < layout.places[arm].range.low < layout.next_target(arm, goal)
 }
 
 // Nudges start afresh at each stop. Each stop is nearer to the target, so this still ends.
 fn send_by_stops(edit draft: Draft, arm: ArmId, target: Position) -> Bool {
-  while not draft.places[arm].is_at(target) {
-    next = draft.stops_on_the_way(arm, draft.places[arm], target).first() else target
+  while not draft.layout.places[arm].is_at(target) {
+    next = draft.layout.stops_on_the_way(arm, draft.layout.places[arm], target).first() else target
     var tried: Tried = Set()
     if not send(edit draft, arm, next, edit tried) { return false }
   }
@@ -71,13 +72,13 @@ fn send_by_stops(edit draft: Draft, arm: ArmId, target: Position) -> Bool {
 fn send(edit draft: Draft, arm: ArmId, target: Position, edit tried: Tried) -> Bool {
   max_depth longest_chain
 
-  if not draft.is_movable[arm] or not tried.add((arm, target)) { return false }
+  if not draft.layout.is_movable[arm] or not tried.add((arm, target)) { return false }
 
   start = draft.legs.size
   while not draft.try_send(arm, target) {
-    sweep = draft.places[arm].sweep_to(target)
-    blocker = draft.blockers(arm, sweep)[0]
-    if not ways_aside(draft, blocker, arm, sweep)
+    sweep = draft.layout.places[arm].sweep_to(target)
+    blocker = draft.layout.blockers(arm, sweep)[0]
+    if not ways_aside(draft.layout, blocker, arm, sweep)
         .any(aside => send(edit draft, blocker, aside, edit tried)) {
       draft.undo_from(start)
       return false
@@ -89,13 +90,13 @@ fn send(edit draft: Draft, arm: ArmId, target: Position, edit tried: Tried) -> B
 
 // The nearest stop on each side where the blocker would be clear of the arm's sweep, with the
 // shorter trip first.
-fn ways_aside(draft: Draft, blocker: ArmId, arm: ArmId, sweep: Span) -> List<Position> {
-  place = draft.places[blocker]
-  crossed = draft.hazards[blocker].filter(hazard => {
+fn ways_aside(layout: Layout, blocker: ArmId, arm: ArmId, sweep: Span) -> List<Position> {
+  place = layout.places[blocker]
+  crossed = layout.hazards[blocker].filter(hazard => {
     hazard.neighbor.arm == arm and hazard.neighbor.span.overlaps(sweep)
   })
 
-  stops = draft.stops(blocker)
+  stops = layout.stops(blocker)
   here = place.range.low
   var ways = List<Position>()
   if stops.last_where(stop => stop <= here and is_clear(crossed, place, stop)) is some(below) {

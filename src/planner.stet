@@ -7,7 +7,8 @@
 // The exception is an arm that has made its overshoot, and whose way back up has since been
 // blocked.
 import ./deep_search
-import ./draft { Draft, Errand, Goal, Leg }
+import ./draft { Draft, Errand, Leg }
+import ./layout { Goal, Layout }
 import ./nudging
 import ./sculpture { ArmId }
 import ./search
@@ -37,7 +38,7 @@ pub fn plan(tracker: Tracker, promised: [ArmId], max_work: Int = deep_work) -> L
   // It takes fewer legs to home all the arms before any goes back, so that's tried first.
   var draft = Draft.new(tracker)
   home_and_pose(edit draft)
-  if promised.any(arm => is_pending(draft, arm, :pose)) {
+  if promised.any(arm => is_pending(draft.layout, arm, :pose)) {
     draft.undo_from(0)
     keep_promises(edit draft, promised)
     home_and_pose(edit draft)
@@ -50,7 +51,7 @@ pub fn plan(tracker: Tracker, promised: [ArmId], max_work: Int = deep_work) -> L
 
 // This comes last, so it costs nothing if every arm is posed, and it takes no arm's pose away.
 fn try_harder(edit draft: Draft, max_work: Int) {
-  draft.promised = List.filled_by(draft.places.size, arm => ArmId(arm))
+  draft.promised = List.filled_by(draft.layout.places.size, arm => ArmId(arm))
 
   var work_left = max_work / 2
   if search_deeply(edit draft, :switch, edit work_left) {
@@ -65,12 +66,12 @@ fn try_harder(edit draft: Draft, max_work: Int) {
 // first, so that those that have no way can't use it all up.
 fn search_deeply(edit draft: Draft, goal: Goal, edit work_left: Int) -> Bool {
   start = draft.legs.size
-  var stuck = List.filled_by(draft.places.size, arm => ArmId(arm))
+  var stuck = List.filled_by(draft.layout.places.size, arm => ArmId(arm))
   for parts in [1024, 256, 64, 16, 4, 1] {
-    stuck.retain(arm => is_pending(draft, arm, goal))
+    stuck.retain(arm => is_pending(draft.layout, arm, goal))
     var given_up = List<ArmId>()
     for turn, arm in stuck {
-      if not is_pending(draft, arm, goal) { continue }
+      if not is_pending(draft.layout, arm, goal) { continue }
 
       var share = work_left / parts / (if parts == 1 { stuck.size - turn } else { stuck.size })
       work_left -= share
@@ -90,9 +91,9 @@ fn tidy_up(edit draft: Draft) {
   loop {
     trimming.trim(edit draft)
     trimmed = draft.legs.size
-    for arm in 0..draft.places.size {
+    for arm in 0..draft.layout.places.size {
       for goal in Goal.all {
-        if is_pending(draft, arm, goal) { _ = go_straight(edit draft, arm, goal) }
+        if is_pending(draft.layout, arm, goal) { _ = go_straight(edit draft, arm, goal) }
       }
     }
 
@@ -104,7 +105,7 @@ fn tidy_up(edit draft: Draft) {
 fn keep_promises(edit draft: Draft, promised: [ArmId]) {
   draft.promised = promised
   for arm in promised {
-    if is_pending(draft, arm, :pose) {
+    if is_pending(draft.layout, arm, :pose) {
       _ = Tactic.all.any(tactic => attempt(edit draft, arm, :pose, tactic))
     }
   }
@@ -128,16 +129,16 @@ fn pursue(edit draft: Draft, goal: Goal, tactics: [Tactic]) -> Bool {
 // Brings some more arms to the goal, and returns false if there were none. It skips the neighbors
 // of arms that it has moved, or else each arm in a row might have to wait for the one before it.
 fn add_wave(edit draft: Draft, goal: Goal, tactic: Tactic) -> Bool {
-  var is_taken = List.filled(draft.places.size, false)
+  var is_taken = List.filled(draft.layout.places.size, false)
   wave_start = draft.legs.size
-  for arm in 0..draft.places.size {
-    if is_taken[arm] or not is_pending(draft, arm, goal) { continue }
-    if tactic.waits_its_turn and would_block_neighbor(draft, arm, goal) { continue }
+  for arm in 0..draft.layout.places.size {
+    if is_taken[arm] or not is_pending(draft.layout, arm, goal) { continue }
+    if tactic.waits_its_turn and would_block_neighbor(draft.layout, arm, goal) { continue }
 
     start = draft.legs.size
     if not attempt(edit draft, arm, goal, tactic) { continue }
     for leg in draft.legs[start..] {
-      for hazard in draft.hazards[leg.arm] { is_taken[hazard.neighbor.arm] = true }
+      for hazard in draft.layout.hazards[leg.arm] { is_taken[hazard.neighbor.arm] = true }
     }
   }
 
@@ -157,40 +158,40 @@ fn attempt(edit draft: Draft, arm: ArmId, goal: Goal, tactic: Tactic) -> Bool {
 }
 
 fn go_straight(edit draft: Draft, arm: ArmId, goal: Goal) -> Bool {
-  draft.blockers(arm, draft.way_to(arm, goal)).is_empty()
-    and draft.try_send(arm, draft.next_target(arm, goal))
-    and draft.try_send(arm, draft.last_target(arm, goal))
+  draft.layout.blockers(arm, draft.layout.way_to(arm, goal)).is_empty()
+    and draft.try_send(arm, draft.layout.next_target(arm, goal))
+    and draft.try_send(arm, draft.layout.last_target(arm, goal))
 }
 
 // A homed arm stays homed wherever it goes, but a posed one has to return. So every errand leaves
 // fewer arms pending, and planning ends.
 fn errand_for(draft: Draft, arm: ArmId, goal: Goal) -> Errand {
-  var goals = List<Goal?>.filled(draft.places.size, none)
+  var goals = List<Goal?>.filled(draft.layout.places.size, none)
   for other in 0..goals.size {
-    if goal is :pose and draft.has_arrived(other, :pose) { goals[other] = :pose }
+    if goal is :pose and draft.layout.has_arrived(other, :pose) { goals[other] = :pose }
   }
 
   for other in draft.promised {
-    if draft.has_arrived(other, :pose) { goals[other] = :pose }
+    if draft.layout.has_arrived(other, :pose) { goals[other] = :pose }
   }
 
   goals[arm] = goal
   Errand { arm, goals }
 }
 
-fn would_block_neighbor(draft: Draft, arm: ArmId, goal: Goal) -> Bool {
-  draft.hazards[arm].any(hazard => {
+fn would_block_neighbor(layout: Layout, arm: ArmId, goal: Goal) -> Bool {
+  layout.hazards[arm].any(hazard => {
     neighbor = hazard.neighbor.arm
-    hazard.own.has(draft.last_target(arm, goal))
-      and is_pending(draft, neighbor, goal)
-      and draft.way_to(neighbor, goal).overlaps(hazard.neighbor.span)
+    hazard.own.has(layout.last_target(arm, goal))
+      and is_pending(layout, neighbor, goal)
+      and layout.way_to(neighbor, goal).overlaps(hazard.neighbor.span)
   })
 }
 
-fn is_pending(draft: Draft, arm: ArmId, goal: Goal) -> Bool {
-  place = draft.places[arm]
-  draft.is_movable[arm] and match goal {
+fn is_pending(layout: Layout, arm: ArmId, goal: Goal) -> Bool {
+  place = layout.places[arm]
+  layout.is_movable[arm] and match goal {
     :switch => not place.is_homed
-    :pose => place.is_homed and not draft.has_arrived(arm, goal)
+    :pose => place.is_homed and not layout.has_arrived(arm, goal)
   }
 }

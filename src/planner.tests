@@ -295,7 +295,7 @@ test "an arm goes on if its way is clear once a needless trip is left out" {
   var draft = draft_for(text)
   expect draft.try_send(0, 0) and draft.try_send(1, 0) and draft.try_send(1, 60)
   tidy_up(edit draft)
-  expect draft.has_arrived(0, :pose)
+  expect draft.layout.has_arrived(0, :pose)
 }
 
 // There is a way for f, but only the deep search finds it.

@@ -1,6 +1,6 @@
 // Says how each arm ended up.
 import unicode
-import ./draft { Draft, Goal }
+import ./layout { Goal, Layout }
 import ./sculpture { Arm, ArmId }
 import ./tracker { Track, Tracker, came_down, fits_trail, peak_tells_the_descent }
 
@@ -31,7 +31,7 @@ pub fn is_all_posed(tracker: Tracker) -> Bool {
 
 // Has a section for each outcome, with a line for each of its arms. None of them may be moving.
 pub fn text(tracker: Tracker, was_interrupted: Bool) -> Text {
-  layout = Draft.new(tracker)
+  layout = Layout.new(tracker)
   var report = ""
   for outcome in Outcome.all {
     rows = arms_with(tracker, outcome).map(arm => row_for(tracker, layout, arm, was_interrupted))
@@ -56,14 +56,14 @@ fn arms_with(tracker: Tracker, outcome: Outcome) -> List<ArmId> {
   arms
 }
 
-fn row_for(tracker: Tracker, layout: Draft, id: ArmId, was_interrupted: Bool) -> List<Text> {
+fn row_for(tracker: Tracker, layout: Layout, id: ArmId, was_interrupted: Bool) -> List<Text> {
   var row: List<Text> = ["  {tracker.sculpture.arms[id].name}", "at {tracker.tracks[id].range}"]
   if reason_for(tracker, layout, id, was_interrupted) is some(reason) { row.push(reason.text) }
   row
 }
 
 // The report gives no reason for an arm that's posed or stalled.
-pub fn reason_for(tracker: Tracker, layout: Draft, id: ArmId, was_interrupted: Bool) -> Reason? {
+pub fn reason_for(tracker: Tracker, layout: Layout, id: ArmId, was_interrupted: Bool) -> Reason? {
   track = tracker.tracks[id]
   arm = tracker.sculpture.arms[id]
   if outcome_of(track, arm) is not :needs_a_hand { return none }
@@ -87,13 +87,13 @@ pub fn reason_for(tracker: Tracker, layout: Draft, id: ArmId, was_interrupted: B
 }
 
 // Returns none if the arm is clear of all its neighbors.
-pub fn touching(layout: Draft, id: ArmId) -> Reason? {
+pub fn touching(layout: Layout, id: ArmId) -> Reason? {
   named = layout.blockers(id, layout.places[id].range)
   if named.is_empty() { return none }
   Reason { text: "might be touching {names(layout, named)}", named, might_be_touching: true }
 }
 
-fn names(layout: Draft, arms: [ArmId]) -> Text {
+fn names(layout: Layout, arms: [ArmId]) -> Text {
   arms.map(arm => layout.sculpture.arms[arm].name).join(", ")
 }
 

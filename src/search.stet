@@ -2,7 +2,8 @@
 //
 // That grows exponentially, so it starts with the errand's arm alone, and only lets more arms move
 // if they got in the way. If none did, there's no way at all.
-import ./draft { Draft, Errand, Place }
+import ./draft { Draft, Errand }
+import ./layout { Layout, Place }
 import ./sculpture { ArmId, Hazard }
 import ./span { Position }
 
@@ -36,8 +37,8 @@ pub fn carry_out(edit draft: Draft, errand: Errand, effort: Effort) -> Verdict {
 // Whether a faulty arm is in the way. The search could use all of its tries to find that out.
 pub fn is_walled_off(draft: Draft, errand: Errand) -> Bool {
   goal = draft.unmet_goal(errand, errand.arm) else return false
-  sweep = draft.way_to(errand.arm, goal)
-  draft.blockers(errand.arm, sweep).any(blocker => not draft.is_movable[blocker])
+  sweep = draft.layout.way_to(errand.arm, goal)
+  draft.layout.blockers(errand.arm, sweep).any(blocker => not draft.layout.is_movable[blocker])
 }
 
 type Finding = found | blocked_by(List<ArmId>) | gave_up
@@ -60,7 +61,7 @@ fn explore(
   start = draft.legs.size
   var leads = Heap<Lead>(), seen = Set<List<Place>>(), others = List<ArmId>()
   leads.push(Lead { rank: 0, number: 0, route: [] }, goes_first)
-  seen.add(arrangement(draft, group))
+  seen.add(arrangement(draft.layout, group))
   while leads.pop(goes_first) is some(Lead { route, .. }) {
     if tries_left <= 0 { return :gave_up }
     follow(edit draft, route)
@@ -68,18 +69,18 @@ fn explore(
 
     end = draft.legs.size
     for arm in group {
-      room = draft.room(arm, draft.places)
-      strangers = strangers_to(draft, arm, group, others)
-      for stop in draft.stops(arm) {
+      room = draft.layout.room(arm, draft.layout.places)
+      strangers = strangers_to(draft.layout, arm, group, others)
+      for stop in draft.layout.stops(arm) {
         tries_left -= 1
-        if draft.places[arm].is_at(stop) { continue }
+        if draft.layout.places[arm].is_at(stop) { continue }
 
-        sweep = draft.places[arm].sweep_to(stop)
+        sweep = draft.layout.places[arm].sweep_to(stop)
         if not (room.fits(sweep) and draft.try_send(arm, stop)) {
           for hazard in strangers {
             if hazard.own.overlaps(sweep) { others.push_unique(hazard.neighbor.arm) }
           }
-        } else if seen.add(arrangement(draft, group)) {
+        } else if seen.add(arrangement(draft.layout, group)) {
           rank = if effort.is_greedy { steps_left(draft, errand, group) } else { 0 }
           leads.push(Lead { rank, number: seen.size, route: route + [(arm, stop)] }, goes_first)
         }
@@ -95,11 +96,11 @@ fn explore(
 }
 
 // The hazards where the arm would now meet a neighbor that's new to the search, and could move.
-fn strangers_to(draft: Draft, arm: ArmId, group: [ArmId], others: [ArmId]) -> List<Hazard> {
-  draft.hazards[arm].filter(hazard => {
+fn strangers_to(layout: Layout, arm: ArmId, group: [ArmId], others: [ArmId]) -> List<Hazard> {
+  layout.hazards[arm].filter(hazard => {
     neighbor = hazard.neighbor.arm
-    draft.places[neighbor].range.overlaps(hazard.neighbor.span)
-      and draft.is_movable[neighbor]
+    layout.places[neighbor].range.overlaps(hazard.neighbor.span)
+      and layout.is_movable[neighbor]
       and not (group.has(neighbor) or others.has(neighbor))
   })
 }
@@ -107,11 +108,13 @@ fn strangers_to(draft: Draft, arm: ArmId, group: [ArmId], others: [ArmId]) -> Li
 fn steps_left(draft: Draft, errand: Errand, group: [ArmId]) -> Int {
   group.sum(arm => {
     goal = draft.unmet_goal(errand, arm) else return 0
-    draft.places[arm].steps_to(goal, draft.sculpture.arms[arm])
+    draft.layout.places[arm].steps_to(goal, draft.layout.sculpture.arms[arm])
   })
 }
 
-fn arrangement(draft: Draft, group: [ArmId]) -> List<Place> { group.map(arm => draft.places[arm]) }
+fn arrangement(layout: Layout, group: [ArmId]) -> List<Place> {
+  group.map(arm => layout.places[arm])
+}
 
 pub fn follow(edit draft: Draft, route: Route) {
   for (arm, stop) in route {

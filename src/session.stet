@@ -3,8 +3,8 @@ import io
 import system
 import tasks
 import ./conductor { Stride }
-import ./draft { Draft }
 import ./holdups
+import ./layout { Layout }
 import ./motors { Motors, Speed }
 import ./pause { Pause }
 import ./report
@@ -133,7 +133,7 @@ fn warnings(tracker: Tracker) -> Text {
 
 fn whereabouts(tracker: Tracker, arm: ArmId) -> Text {
   place = "{tracker.sculpture.arms[arm].name} is at {tracker.tracks[arm].range}"
-  reason = report.touching(Draft.new(tracker), arm) else return "{place}\n"
+  reason = report.touching(Layout.new(tracker), arm) else return "{place}\n"
   "{place}, and {reason.text}\n"
 }
 

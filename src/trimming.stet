@@ -2,7 +2,8 @@
 //
 // Errands are planned one by one, and a nudge doesn't know what comes next, so a draft has detours.
 // This changes one arm's route at a time, and only where every other move stays clear in its turn.
-import ./draft { Draft, Place }
+import ./draft { Draft }
+import ./layout { Layout, Place }
 import ./sculpture { ArmId, Hazard }
 import ./span { Position, Span }
 
@@ -13,16 +14,18 @@ type Route = List<Visit>
 
 // Every arm that the draft homes or poses is still homed or posed afterward.
 pub fn trim(edit draft: Draft) {
-  ends_posed = List.filled_by(draft.places.size, arm => draft.has_arrived(arm, :pose))
+  ends_posed = List.filled_by(draft.layout.places.size, arm => draft.layout.has_arrived(arm, :pose))
   legs = copy draft.legs
   draft.undo_from(0)
 
-  var routes: List<Route> = draft.places.map(place => [Visit { turn: 0, range: place.range }])
+  var routes: List<Route> =
+    draft.layout.places.map(place => [Visit { turn: 0, range: place.range }])
   for at, leg in legs {
     routes[leg.arm].push(Visit { turn: at + 1, range: leg.end.range })
   }
 
-  hazards = draft.hazards.map(own => own.sorted_by(hazard => (hazard.neighbor.arm, hazard.own.low)))
+  hazards =
+    draft.layout.hazards.map(own => own.sorted_by(hazard => (hazard.neighbor.arm, hazard.own.low)))
 
   // A shorter route may leave a neighbor's trip with no purpose. Routes only shrink, so this ends.
   var to_trim = Deque.of(List.filled_by(routes.size, arm => ArmId(arm)))
@@ -30,7 +33,7 @@ pub fn trim(edit draft: Draft) {
   while to_trim.pop_front() is some(arm) {
     is_queued[arm] = false
     trimmer = Trimmer {
-      draft,
+      start: draft.layout,
       routes,
       arm,
       hazards: hazards[arm].chunks_by(hazard => hazard.neighbor.arm),
@@ -39,7 +42,7 @@ pub fn trim(edit draft: Draft) {
 
     route = trimmer.shorter_route() else continue
     routes[arm] = route
-    for other in [arm] + draft.hazards[arm].map(hazard => hazard.neighbor.arm) {
+    for other in [arm] + draft.layout.hazards[arm].map(hazard => hazard.neighbor.arm) {
       if not replace(edit is_queued[other], true) { to_trim.push_back(other) }
     }
   }
@@ -51,9 +54,9 @@ pub fn trim(edit draft: Draft) {
   }
 }
 
-// One arm's view of the routes. The draft has no legs, so it's where the arms start.
+// One arm's view of the routes.
 data Trimmer {
-  draft: read Draft,
+  start: read Layout,
   routes: [Route],
   arm: ArmId,
   hazards: List<[Hazard]>,  // A run for each neighbor, from the lowest zone up.
@@ -65,7 +68,7 @@ data Shortcut { replaced: Size, visits: List<Visit> }
 
 // Returns none if no trip can be left out or cut shorter.
 fn Trimmer.shorter_route(self) -> Route? {
-  var route = copy @routes[@arm], place = @draft.places[@arm], at = 1, is_shorter = false
+  var route = copy @routes[@arm], place = @start.places[@arm], at = 1, is_shorter = false
   while at < route.size {
     if @shortcut(place, route[at..]) is some(Shortcut { replaced, visits }) {
       route.replace_range(at, at + replaced, visits)
@@ -116,7 +119,7 @@ fn Trimmer.shortcut(self, from: Place, rest: [Visit]) -> Shortcut? {
 
 // Where the arm is, and then its stops on the way to the target, with the nearest first.
 fn Trimmer.places_short_of(self, from: Place, target: Position) -> List<Place> {
-  [from] + @draft.stops_on_the_way(@arm, from, target).map(stop => @sent(from, stop))
+  [from] + @start.stops_on_the_way(@arm, from, target).map(stop => @sent(from, stop))
 }
 
 // The way from a wait to a later visit, or none if it isn't clear. If the arm only comes down to
@@ -162,10 +165,10 @@ fn add_zone(edit zones: List<Span>, zone: Span) {
 }
 
 fn Trimmer.sent(self, place: Place, target: Position) -> Place {
-  place.sent_to(target, @draft.sculpture.arms[@arm])
+  place.sent_to(target, @start.sculpture.arms[@arm])
 }
 
-fn Trimmer.top(self) -> Position { @draft.sculpture.arms[@arm].top() }
+fn Trimmer.top(self) -> Position { @start.sculpture.arms[@arm].top() }
 
 // Everywhere that an arm on this route might be from one turn to another.
 fn swept_in(route: [Visit], first_turn: Size, last_turn: Size) -> Span {

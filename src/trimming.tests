@@ -29,9 +29,9 @@ test "an arm that's alone is homed and posed as before, and goes nowhere else" (
   var draft = draft_for("arm a travel 9 near 0 pose {each(0, 3)}\novershoot a 3")
   for target in targets { expect draft.try_send(0, target % 10) }
 
-  arrivals = [draft.has_arrived(0, :switch), draft.has_arrived(0, :pose)]
+  arrivals = [draft.layout.has_arrived(0, :switch), draft.layout.has_arrived(0, :pose)]
   trim(edit draft)
-  expect [draft.has_arrived(0, :switch), draft.has_arrived(0, :pose)] == arrivals
+  expect [draft.layout.has_arrived(0, :switch), draft.layout.has_arrived(0, :pose)] == arrivals
   expect draft.legs.size == if arrivals[1] { 3 } else if arrivals[0] { 1 } else { 0 }
 }
 
@@ -45,7 +45,7 @@ fn kept_legs(collisions: Str, legs: [(ArmId, Int)]) -> Text {
     """)
   for (arm, target) in [(0, 0), (1, 0)] + legs { expect draft.try_send(arm, target) }
   trim(edit draft)
-  draft.legs[2..].map(leg => "{draft.sculpture.arms[leg.arm].name}>{leg.target}").join(" ")
+  draft.legs[2..].map(leg => "{draft.layout.sculpture.arms[leg.arm].name}>{leg.target}").join(" ")
 }
 
 test "a trip stops at the overshoot, or short of it if a neighbor needs that room" {
