@@ -3,10 +3,10 @@
 // Following the route that has got nearest wastes most of its tries on arms that don't matter. This
 // search prefers whatever is new: it counts how often it has seen each pair of neighbors in each
 // pair of places, and goes on from the arrangement with the rarest pair.
-import ./draft { Draft, Errand }
+import ./draft { Draft, Sequence }
+import ./errand { Errand, Shortfall, Verdict }
 import ./layout { Layout, Place }
 import ./sculpture { ArmId }
-import ./search { Verdict }
 import ./span { Position }
 
 // A unit of work is about as long as it takes to look at one hazard. The time is kept by counting
@@ -19,7 +19,7 @@ const work_to_join = 100  // For each of the arm's hazards.
 
 // Adds legs that carry out the errand if it finds a way, and otherwise adds none.
 pub fn carry_out(edit draft: Draft, errand: Errand, edit work_left: Int) -> Verdict {
-  if search.is_walled_off(draft, errand) { return :no_way }
+  if errand.is_walled_off(draft.layout) { return :no_way }
 
   // The nearest arms usually matter most, so more only join after a while, or at a dead end.
   patience = work_left / 4
@@ -32,7 +32,7 @@ pub fn carry_out(edit draft: Draft, errand: Errand, edit work_left: Int) -> Verd
     route = explorer.explore(patience, work_left)
     work_left -= explorer.work
     if route is some(steps) {
-      search.follow(edit draft, steps)
+      draft.follow(steps)
       return :found
     }
 
@@ -94,9 +94,6 @@ fn goes_first(one: Lead, other: Lead) -> Bool {
     < (other.times_seen, other.is_on_its_way, other.steps_left, other.step)
 }
 
-// How far the arms are from their goals.
-data Shortfall { arms: Int = 0, steps: Int = 0 }
-
 // Arrangements and pairs are remembered by their hashes. A clash could only hide a way.
 type Explorer {
   layout: read Layout,
@@ -122,7 +119,7 @@ fn Explorer.new(layout: Layout, errand: Errand, group: [Member]) -> Explorer {
 }
 
 // Returns none at a dead end or at the limit, or if its patience is used up and others could help.
-fn Explorer.explore(edit self, patience: Int, max_work: Int) -> search.Route? {
+fn Explorer.explore(edit self, patience: Int, max_work: Int) -> Sequence? {
   @leads.push(Lead { step: 0 }, goes_first)
   while @work < if @others.is_empty() { max_work } else { min(patience, max_work) } {
     lead = try @leads.pop(goes_first)
@@ -215,18 +212,7 @@ fn Explorer.add_lead(edit self, moved: Member, place: Place, left: Shortfall) {
 }
 
 fn Explorer.shortfall(self, arm: ArmId, place: Place) -> Shortfall {
-  goal = @errand.goals[arm] else return Shortfall {}
-  described = @layout.sculpture.arms[arm]
-  if place.has_reached(goal, described) { return Shortfall {} }
-  Shortfall { arms: 1, steps: place.steps_to(goal, described) }
-}
-
-fn Shortfall.plus(self, other: Shortfall) -> Shortfall {
-  Shortfall { arms: @arms + other.arms, steps: @steps + other.steps }
-}
-
-fn Shortfall.minus(self, other: Shortfall) -> Shortfall {
-  Shortfall { arms: @arms - other.arms, steps: @steps - other.steps }
+  @errand.shortfall(@layout.sculpture, arm, place)
 }
 
 fn hash(arm: ArmId, place: Place) -> u64 {

@@ -1,5 +1,5 @@
 // A plan while it's being made: the legs so far, and where they would leave each arm.
-import ./layout { Goal, Layout, Place }
+import ./layout { Layout, Place }
 import ./sculpture { ArmId }
 import ./span { Position }
 import ./tracker { Tracker }
@@ -9,9 +9,8 @@ pub data Leg { arm: ArmId, from: Place, target: Position, end: Place }
 
 pub fn Leg.finds_switch(self) -> Bool { @target == 0 and not @from.is_homed }
 
-// The job of bringing one arm to its goal. Any other arm that has a goal is there already, and has
-// to go back if it steps aside.
-pub data Errand { arm: ArmId, goals: List<Goal?> }
+// Legs that are still to be added to a draft, in order. Each is given by its arm and its target.
+pub type Sequence = List<(ArmId, Position)>
 
 pub type Draft {
   pub readonly layout: Layout,
@@ -37,18 +36,15 @@ pub fn Draft.try_send(edit self, arm: ArmId, target: Position) -> Bool {
   true
 }
 
+// Adds legs that are already known to be clear.
+pub fn Draft.follow(edit self, sequence: Sequence) {
+  for (arm, target) in sequence {
+    if not @try_send(arm, target) { panic("a leg that was clear is blocked") }
+  }
+}
+
 // Takes back the legs from this position on.
 pub fn Draft.undo_from(edit self, start: Size) {
   for leg in reverse @legs[start..] { @layout.places[leg.arm] = leg.from }
   @legs.truncate(start)
-}
-
-// Returns none if the arm has no goal in this errand, or has arrived.
-pub fn Draft.unmet_goal(self, errand: Errand, arm: ArmId) -> Goal? {
-  goal = try errand.goals[arm]
-  if @layout.has_arrived(arm, goal) { none } else { goal }
-}
-
-pub fn Draft.is_off_target(self, errand: Errand, arm: ArmId) -> Bool {
-  @unmet_goal(errand, arm) is not none
 }

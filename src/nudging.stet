@@ -1,6 +1,7 @@
 // Clears an arm's way by nudging its neighbors aside, which may nudge their own neighbors in turn.
 // It's quick even on a long chain of arms, but can miss a way that needs them to take turns.
-import ./draft { Draft, Errand }
+import ./draft { Draft }
+import ./errand { Errand }
 import ./layout { Layout, Place }
 import ./sculpture { ArmId, Hazard }
 import ./span { Position, Span }
@@ -48,8 +49,8 @@ fn next_to_send(draft: Draft, errand: Errand, start: Size, pace: Pace) -> ArmId?
     if pulled_up is some(leg) { return leg.arm }
   }
 
-  if draft.is_off_target(errand, errand.arm) { return errand.arm }
-  draft.legs[start..].last_where(leg => draft.is_off_target(errand, leg.arm))?.arm
+  if errand.is_off_target(draft.layout, errand.arm) { return errand.arm }
+  draft.legs[start..].last_where(leg => errand.is_off_target(draft.layout, leg.arm))?.arm
 }
 
 fn is_partway_up(layout: Layout, errand: Errand, arm: ArmId) -> Bool {

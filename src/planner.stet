@@ -7,7 +7,8 @@
 // The exception is an arm that has made its overshoot, and whose way back up has since been
 // blocked.
 import ./deep_search
-import ./draft { Draft, Errand, Leg }
+import ./draft { Draft, Leg }
+import ./errand { Errand }
 import ./layout { Goal, Layout }
 import ./nudging
 import ./sculpture { ArmId }
