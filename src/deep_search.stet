@@ -1,8 +1,8 @@
 // Looks much harder for a way that search.stet gave up on, within a limit on its work.
 //
-// Following the route that has got nearest wastes most of its tries on arms that don't matter. This
-// search prefers whatever is new: it counts how often it has seen each pair of neighbors in each
-// pair of places, and goes on from the arrangement with the rarest pair.
+// Following the sequence that has got nearest wastes most of its tries on arms that don't matter.
+// This search prefers whatever is new: it counts how often it has seen each pair of neighbors in
+// each pair of places, and goes on from the arrangement with the rarest pair.
 import ./draft { Draft, Sequence }
 import ./errand { Errand, Shortfall, Verdict }
 import ./layout { Layout, Place }
@@ -29,15 +29,15 @@ pub fn carry_out(edit draft: Draft, errand: Errand, edit work_left: Int) -> Verd
     work_left -= work_to_join * joining.sum(arm => draft.layout.hazards[arm].size)
 
     var explorer = Explorer.new(draft.layout, errand, group)
-    route = explorer.explore(patience, work_left)
+    found = explorer.explore(patience, work_left)
     work_left -= explorer.work
-    if route is some(steps) {
-      draft.follow(steps)
+    if found is some(sequence) {
+      draft.follow(sequence)
       return :found
     }
 
-    if explorer.leads.is_empty() and explorer.others.is_empty() { return :no_way }
-    joining = explorer.others.keys()
+    if explorer.leads.is_empty() and explorer.blockers.is_empty() { return :no_way }
+    joining = explorer.blockers.keys()
   }
 
   :gave_up
@@ -82,16 +82,20 @@ fn havens(layout: Layout, arm: ArmId, width: Int) -> List<Position> {
   stops
 }
 
-// The last leg of a route, and where the rest of it is in the list of steps. The first in that list
-// stands for the route with no legs.
-data Step { previous: Size, arm: ArmId, place: Place }
+// The sequences that have been tried form a tree. A node is where a sequence's last leg leaves its
+// arm, and its parent is the rest of that sequence.
+data Node { parent: NodeId, arm: ArmId, place: Place }
 
-// A route that's waiting to be extended.
-data Lead { times_seen: Int = 0, is_on_its_way: Bool = true, steps_left: Int = 0, step: Size }
+type NodeId = Size
+
+const root: NodeId = 0  // The sequence with no legs.
+
+// A sequence that's waiting to be extended.
+data Lead { times_seen: Int = 0, is_on_its_way: Bool = true, steps_left: Int = 0, node: NodeId }
 
 fn goes_first(one: Lead, other: Lead) -> Bool {
-  (one.times_seen, one.is_on_its_way, one.steps_left, one.step)
-    < (other.times_seen, other.is_on_its_way, other.steps_left, other.step)
+  (one.times_seen, one.is_on_its_way, one.steps_left, one.node)
+    < (other.times_seen, other.is_on_its_way, other.steps_left, other.node)
 }
 
 // Arrangements and pairs are remembered by their hashes. A clash could only hide a way.
@@ -100,12 +104,12 @@ type Explorer {
   errand: read Errand,
   group: [Member],
   could_join: List<Bool>,
-  places: List<Place>,  // At the end of the route that's being extended.
-  steps: List<Step>,
+  places: List<Place>,  // At the end of the sequence that's being extended.
+  nodes: List<Node>,
   leads: Heap<Lead> = Heap(),
   seen: Set<u64> = Set(),
   pair_counts: Map<u64, Int> = Map(),
-  others: Set<ArmId> = Set(),  // The arms outside the group that got in its way.
+  blockers: Set<ArmId> = Set(),  // The arms outside the group that got in its way.
   work: Int = 0,
 }
 
@@ -113,41 +117,42 @@ fn Explorer.new(layout: Layout, errand: Errand, group: [Member]) -> Explorer {
   var could_join = copy layout.is_movable
   for member in group { could_join[member.arm] = false }
 
-  start = Step { previous: 0, arm: errand.arm, place: layout.places[errand.arm] }
+  start = Node { parent: root, arm: errand.arm, place: layout.places[errand.arm] }
   work = work_per_arm * layout.places.size
-  Explorer { layout, errand, group, could_join, places: layout.places, steps: [start], work }
+  Explorer { layout, errand, group, could_join, places: layout.places, nodes: [start], work }
 }
 
-// Returns none at a dead end or at the limit, or if its patience is used up and others could help.
+// Returns none at a dead end or at the limit, or if its patience is used up and more could join.
 fn Explorer.explore(edit self, patience: Int, max_work: Int) -> Sequence? {
-  @leads.push(Lead { step: 0 }, goes_first)
-  while @work < if @others.is_empty() { max_work } else { min(patience, max_work) } {
+  @leads.push(Lead { node: root }, goes_first)
+  while @work < if @blockers.is_empty() { max_work } else { min(patience, max_work) } {
     lead = try @leads.pop(goes_first)
-    if @extend(lead.step) is some(last) {
-      return @steps_to(last).map(step => (step.arm, step.place.range.low))
+    if @extend(lead.node) is some(last) {
+      return @path_to(last).map(node => (node.arm, node.place.range.low))
     }
   }
 
   none
 }
 
-fn Explorer.steps_to(self, last: Size) -> List<Step> {
-  var route = List<Step>(), at = last
-  while at > 0 {
-    route.push(@steps[at])
-    at = @steps[at].previous
+// The nodes from just below the root to this one.
+fn Explorer.path_to(self, last: NodeId) -> List<Node> {
+  var path = List<Node>(), at = last
+  while at != root {
+    path.push(@nodes[at])
+    at = @nodes[at].parent
   }
 
-  route.reverse()
-  route
+  path.reverse()
+  path
 }
 
-// Tries each leg that could come after this step, and returns one that ends the errand.
-fn Explorer.extend(edit self, previous: Size) -> Size? {
-  route = @steps_to(previous)
-  @work += work_per_lead + 2 * route.size
+// Tries each leg that could come after this node, and returns a node that ends the errand.
+fn Explorer.extend(edit self, parent: NodeId) -> NodeId? {
+  path = @path_to(parent)
+  @work += work_per_lead + 2 * path.size
   for member in @group { @places[member.arm] = @layout.places[member.arm] }
-  for step in route { @places[step.arm] = step.place }
+  for node in path { @places[node.arm] = node.place }
 
   var arrangement: u64 = 0, total = Shortfall {}
   for member in @group {
@@ -161,23 +166,23 @@ fn Explorer.extend(edit self, previous: Size) -> Size? {
     from = copy @places[arm]
     room = @layout.room(arm, @places)
     for wall in [room.below, room.above] {
-      if wall is some(other) and @could_join[other] { @others.add(other) }
+      if wall is some(neighbor) and @could_join[neighbor] { @blockers.add(neighbor) }
     }
 
     stops = if from.is_homed { member.homed_stops[..] } else { member.rough_stops[..] }
     @work += work_per_arm + @layout.hazards[arm].size + stops.size
-    others_arrangement = arrangement ^ hash(arm, from)
-    others_total = total.minus(@shortfall(arm, from))
+    arrangement_without_arm = arrangement ^ hash(arm, from)
+    total_without_arm = total.minus(@shortfall(arm, from))
     for stop in stops {
       if not room.fits(from.sweep_to(stop)) { continue }
 
       @work += work_per_stop
       place = from.sent_to(stop, @layout.sculpture.arms[arm])
-      if not @seen.add(others_arrangement ^ hash(arm, place)) { continue }
+      if not @seen.add(arrangement_without_arm ^ hash(arm, place)) { continue }
 
-      @steps.push(Step { previous, arm, place })
-      left = others_total.plus(@shortfall(arm, place))
-      if left.arms == 0 { return @steps.size - 1 }
+      @nodes.push(Node { parent, arm, place })
+      left = total_without_arm.plus(@shortfall(arm, place))
+      if left.arms == 0 { return @nodes.size - 1 }
       @add_lead(member, place, left)
     }
   }
@@ -205,7 +210,7 @@ fn Explorer.add_lead(edit self, moved: Member, place: Place, left: Shortfall) {
     times_seen,
     is_on_its_way: own.arms > 0,
     steps_left: shortfall.steps,
-    step: @steps.size - 1,
+    node: @nodes.size - 1,
   }
 
   @leads.push(lead, goes_first)
@@ -215,9 +220,16 @@ fn Explorer.shortfall(self, arm: ArmId, place: Place) -> Shortfall {
   @errand.shortfall(@layout.sculpture, arm, place)
 }
 
+const flag_bits = 2       // Whether an arm is homed, and whether it's lined up.
+const position_bits = 32  // Enough for span.max_position.
+
+// The arm, its position and its flags each get bits of their own, so no two places are packed
+// alike. The position is the low end of the range, whose width only changes when the arm is homed.
+// Arms count from 1, since 0 scrambles to 0 and would leave no mark when hashes are combined.
 fn hash(arm: ArmId, place: Place) -> u64 {
-  flags = 2 * Int(place.is_homed) + Int(place.is_lined_up)
-  scramble(((u64(arm) + 1) <<% 34) +% u64(4 * place.range.low + flags))
+  flags = u64(2 * Int(place.is_homed) + Int(place.is_lined_up))
+  position = u64(place.range.low) << flag_bits
+  scramble(((u64(arm) + 1) <<% (position_bits + flag_bits)) | position | flags)
 }
 
 // This is SplitMix64's finisher.
