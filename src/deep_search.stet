@@ -4,7 +4,7 @@
 // This search prefers whatever is new: it counts how often it has seen each pair of neighbors in
 // each pair of places, and goes on from the arrangement with the rarest pair.
 import ./draft { Draft, Sequence }
-import ./errand { Errand, Shortfall, Verdict }
+import ./errand { Aim, Errand, Shortfall, Verdict }
 import ./layout { Layout, Place }
 import ./sculpture { ArmId }
 import ./span { Position }
@@ -17,8 +17,45 @@ const work_per_lead = 100
 const work_per_pair = 10
 const work_to_join = 100  // For each of the arm's hazards.
 
+// The stuck arms take turns in rounds, with a little of the work at first, so that those that have
+// no way can't use it all up.
+const round_count = 6
+const growth_per_round = 4  // A turn is about this many times as long as in the round before.
+
+// Brings all the arms that it can to the goal, and returns false if there were none.
+pub fn pursue(edit draft: Draft, aim: Aim, edit work_left: Int) -> Bool {
+  start = draft.legs.size
+  var stuck = draft.layout.all_arms()
+  for later_rounds in reverse 0..round_count {
+    stuck.retain(arm => draft.layout.is_pending(arm, aim.goal))
+    var given_up = List<ArmId>()
+    for turn, arm in stuck {
+      if not draft.layout.is_pending(arm, aim.goal) { continue }
+
+      var share = share_of(work_left, later_rounds, turn, turn_count: stuck.size)
+      work_left -= share
+      verdict = carry_out(edit draft, aim.errand_for(draft.layout, arm), edit share)
+      work_left += share  // What the arm didn't use.
+      if verdict is :gave_up { given_up.push(arm) }
+    }
+
+    stuck = given_up
+  }
+
+  draft.legs.size > start
+}
+
+// How much work an arm gets for its turn in a round.
+fn share_of(work_left: Int, later_rounds: Size, turn: Size, turn_count: Size) -> Int {
+  // The last round has nothing to save for, so the turns that remain split all that's left.
+  if later_rounds == 0 { return work_left / (turn_count - turn) }
+
+  work_for_round = work_left / growth_per_round.pow(later_rounds)
+  work_for_round / turn_count
+}
+
 // Adds legs that carry out the errand if it finds a way, and otherwise adds none.
-pub fn carry_out(edit draft: Draft, errand: Errand, edit work_left: Int) -> Verdict {
+fn carry_out(edit draft: Draft, errand: Errand, edit work_left: Int) -> Verdict {
   if errand.is_walled_off(draft.layout) { return :no_way }
 
   // The nearest arms usually matter most, so more only join after a while, or at a dead end.

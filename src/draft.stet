@@ -12,11 +12,7 @@ pub fn Leg.finds_switch(self) -> Bool { @target == 0 and not @from.is_homed }
 // Legs that are still to be added to a draft, in order. Each is given by its arm and its target.
 pub type Sequence = List<(ArmId, Position)>
 
-pub type Draft {
-  pub readonly layout: Layout,
-  pub readonly legs: List<Leg> = [],
-  pub promised: List<ArmId> = [],  // Once posed, these go back after making room for any errand.
-}
+pub type Draft { pub readonly layout: Layout, pub readonly legs: List<Leg> = [] }
 
 // Starts from where the arms are now. None of them may be moving.
 pub fn Draft.new(tracker: Tracker) -> Draft { Draft { layout: Layout.new(tracker) } }

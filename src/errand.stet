@@ -6,6 +6,25 @@ import ./sculpture { ArmId, Sculpture }
 // to go back if it steps aside.
 pub data Errand { arm: ArmId, goals: List<Goal?> }
 
+// What a batch of errands is for. Each brings one arm to the goal, and any of the `must_return`
+// arms that's posed when it begins is posed when it ends.
+pub data Aim { goal: Goal, must_return: List<ArmId> }
+
+// An aim whose errands take no arm's pose away.
+pub fn Aim.keeping_every_pose(layout: Layout, goal: Goal) -> Aim {
+  Aim { goal, must_return: layout.all_arms() }
+}
+
+pub fn Aim.errand_for(self, layout: Layout, arm: ArmId) -> Errand {
+  var goals = List<Goal?>.filled(layout.places.size, none)
+  for other in @must_return {
+    if layout.has_arrived(other, :pose) { goals[other] = :pose }
+  }
+
+  goals[arm] = @goal
+  Errand { arm, goals }
+}
+
 // How a search for a way to carry out an errand ended.
 pub type Verdict = found | no_way | gave_up
 

@@ -74,6 +74,8 @@ pub fn Layout.new(tracker: Tracker) -> Layout {
   }
 }
 
+pub fn Layout.all_arms(self) -> List<ArmId> { List.filled_by(@places.size, arm => ArmId(arm)) }
+
 // Whether the neighbor might be hit by an arm that makes this sweep.
 fn Layout.is_hit(self, hazard: Hazard, sweep: Span) -> Bool {
   neighbor = hazard.neighbor
@@ -177,4 +179,13 @@ pub fn Layout.way_to(self, arm: ArmId, goal: Goal) -> Span {
 
 pub fn Layout.has_arrived(self, arm: ArmId, goal: Goal) -> Bool {
   @places[arm].has_reached(goal, @sculpture.arms[arm])
+}
+
+// Whether the arm has yet to reach the goal, and may set out for it.
+pub fn Layout.is_pending(self, arm: ArmId, goal: Goal) -> Bool {
+  place = @places[arm]
+  @is_movable[arm] and match goal {
+    :switch => not place.is_homed
+    :pose => place.is_homed and not @has_arrived(arm, goal)
+  }
 }

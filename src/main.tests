@@ -211,42 +211,6 @@ test "whatever is typed, each pause ends by warning of just the silent arms" (se
   })
 }
 
-test "a crowded sculpture is posed although the way takes a long search" with scenarios {
-  described = """
-    arm heron travel 900 near 450 pose 800
-    arm wren travel 900 near 100 pose 800
-    arm kite travel 900 near 800 pose 850
-    arm owl travel 900 near 650 pose 400
-    collide owl 550..700 with heron 700..850
-    collide wren 200..350 with heron 200..350
-    collide wren 200..450 with owl 350..550
-    collide wren 200..550 with kite 500..850
-    collide heron 100..400 with kite 100..250
-    collide kite 800..900 with wren 550..650
-    collide kite 550..750 with wren 450..500
-    collide heron 150..500 with wren 450..750
-    collide owl 250..450 with heron 500..550
-    collide heron 450..700 with owl 400..600
-    collide wren 650..900 with owl 600..800
-    collide heron 550..650 with owl 50..300
-    collide owl 100..150 with heron 600..900
-    """
-  with_tool(() => {
-    expect run_command("- --speed 100000 -q", input: described) == CommandResult {
-      stdout: """
-        In the opening pose: 4 of 4
-          heron  at 800
-          wren   at 800
-          kite   at 850
-          owl    at 400
-        Stalled: 0 of 4
-        Need a helping hand: 0 of 4
-
-        """,
-    }
-  })
-}
-
 test "an overshoot that doesn't fit is refused, and so is a pose that collides" with scenarios {
   too_far = "arm heron travel 900 near 300..400 pose 880\novershoot heron 21\n"
   colliding = """

@@ -1,14 +1,19 @@
 // Plans how to home as many arms as it can, and then how to pose them.
 //
 // A plan is a list of legs that are safe to make one after another. It's only a proposal, since the
-// tracker still decides on every move.
+// tracker still decides on every move. It's made in four stages:
+// 1. Home the arms and then pose them, by the simplest tactics that work.
+// 2. If that leaves a promised arm out of its pose, start again. This time the promised arms go
+//    back first, and again after each errand that they make room for.
+// 3. Search deeply for a way for each arm that's still stuck.
+// 4. Trim the trips that nobody needs, and send on any arm whose way that clears.
 //
 // Any safe leg can be undone by another, so bringing one arm to its goal never strands the rest.
 // The exception is an arm that has made its overshoot, and whose way back up has since been
 // blocked.
 import ./deep_search
 import ./draft { Draft, Leg }
-import ./errand { Errand }
+import ./errand { Aim }
 import ./layout { Goal, Layout }
 import ./nudging
 import ./sculpture { ArmId }
@@ -38,63 +43,63 @@ pub const deep_work = 3_000_000_000
 pub fn plan(tracker: Tracker, promised: [ArmId], max_work: Int = deep_work) -> List<Leg> {
   // It takes fewer legs to home all the arms before any goes back, so that's tried first.
   var draft = Draft.new(tracker)
-  home_and_pose(edit draft)
-  if promised.any(arm => is_pending(draft.layout, arm, :pose)) {
+  home_and_pose(edit draft, must_return: [])
+  if promised.any(arm => draft.layout.is_pending(arm, :pose)) {
     draft.undo_from(0)
-    keep_promises(edit draft, promised)
-    home_and_pose(edit draft)
+    bring_back(edit draft, promised)
+    home_and_pose(edit draft, must_return: promised)
   }
 
-  try_harder(edit draft, max_work)
-  tidy_up(edit draft)
+  search_for_stuck_arms(edit draft, max_work)
+  trim_and_send_freed_arms(edit draft)
   draft.legs
 }
 
-// This comes last, so it costs nothing if every arm is posed, and it takes no arm's pose away.
-fn try_harder(edit draft: Draft, max_work: Int) {
-  draft.promised = List.filled_by(draft.layout.places.size, arm => ArmId(arm))
+// Apart from those that must return, an arm may lose its pose so that another can find its switch.
+fn home_and_pose(edit draft: Draft, must_return: [ArmId]) {
+  // A homed arm stays homed wherever it goes, and no arm is posed at the cost of another's pose. So
+  // every errand leaves fewer arms pending for its goal, and each pursuit ends.
+  homing = Aim { goal: :switch, must_return }
+  posing = Aim.keeping_every_pose(draft.layout, :pose)
+  _ = pursue(edit draft, homing, Tactic.all)
+
+  // Posing may clear the way for an arm that the search gave up on homing. Each time around homes
+  // one more, so this ends.
+  while pursue(edit draft, posing, Tactic.all) and pursue(edit draft, homing, quick_tactics) {}
+}
+
+// A fault may have come while some of the promised arms were making room.
+fn bring_back(edit draft: Draft, promised: [ArmId]) {
+  posing = Aim.keeping_every_pose(draft.layout, :pose)
+  for arm in promised {
+    if draft.layout.is_pending(arm, :pose) {
+      _ = Tactic.all.any(tactic => attempt(edit draft, arm, posing, tactic))
+    }
+  }
+}
+
+// This costs next to nothing if every arm is posed. At most half of the work goes to homing.
+fn search_for_stuck_arms(edit draft: Draft, max_work: Int) {
+  homing = Aim.keeping_every_pose(draft.layout, :switch)
+  posing = Aim.keeping_every_pose(draft.layout, :pose)
 
   var work_left = max_work / 2
-  if search_deeply(edit draft, :switch, edit work_left) {
-    _ = pursue(edit draft, :pose, quick_tactics)
+  if deep_search.pursue(edit draft, homing, edit work_left) {
+    _ = pursue(edit draft, posing, quick_tactics)
   }
 
   work_left += max_work / 2
-  _ = search_deeply(edit draft, :pose, edit work_left)
-}
-
-// Returns false if it brought no arm to the goal. The arms take turns, with a little of the work at
-// first, so that those that have no way can't use it all up.
-fn search_deeply(edit draft: Draft, goal: Goal, edit work_left: Int) -> Bool {
-  start = draft.legs.size
-  var stuck = List.filled_by(draft.layout.places.size, arm => ArmId(arm))
-  for parts in [1024, 256, 64, 16, 4, 1] {
-    stuck.retain(arm => is_pending(draft.layout, arm, goal))
-    var given_up = List<ArmId>()
-    for turn, arm in stuck {
-      if not is_pending(draft.layout, arm, goal) { continue }
-
-      var share = work_left / parts / (if parts == 1 { stuck.size - turn } else { stuck.size })
-      work_left -= share
-      verdict = deep_search.carry_out(edit draft, errand_for(draft, arm, goal), edit share)
-      work_left += share
-      if verdict is :gave_up { given_up.push(arm) }
-    }
-
-    stuck = given_up
-  }
-
-  draft.legs.size > start
+  _ = deep_search.pursue(edit draft, posing, edit work_left)
 }
 
 // Leaving out a trip may clear the way for an arm that the search gave up on.
-fn tidy_up(edit draft: Draft) {
+fn trim_and_send_freed_arms(edit draft: Draft) {
   loop {
     trimming.trim(edit draft)
     trimmed = draft.legs.size
     for arm in 0..draft.layout.places.size {
       for goal in Goal.all {
-        if is_pending(draft.layout, arm, goal) { _ = go_straight(edit draft, arm, goal) }
+        if draft.layout.is_pending(arm, goal) { _ = go_straight(edit draft, arm, goal) }
       }
     }
 
@@ -102,42 +107,24 @@ fn tidy_up(edit draft: Draft) {
   }
 }
 
-// A fault may have come while some of these arms were making room, and they go back first.
-fn keep_promises(edit draft: Draft, promised: [ArmId]) {
-  draft.promised = promised
-  for arm in promised {
-    if is_pending(draft.layout, arm, :pose) {
-      _ = Tactic.all.any(tactic => attempt(edit draft, arm, :pose, tactic))
-    }
-  }
-}
-
-fn home_and_pose(edit draft: Draft) {
-  _ = pursue(edit draft, :switch, Tactic.all)
-
-  // Posing may clear the way for an arm that the search gave up on homing. Each time around homes
-  // one more, so this ends.
-  while pursue(edit draft, :pose, Tactic.all) and pursue(edit draft, :switch, quick_tactics) {}
-}
-
 // Brings all the arms that it can to the goal, and returns false if there were none.
-fn pursue(edit draft: Draft, goal: Goal, tactics: [Tactic]) -> Bool {
+fn pursue(edit draft: Draft, aim: Aim, tactics: [Tactic]) -> Bool {
   start = draft.legs.size
-  while tactics.any(tactic => add_wave(edit draft, goal, tactic)) {}
+  while tactics.any(tactic => add_wave(edit draft, aim, tactic)) {}
   draft.legs.size > start
 }
 
 // Brings some more arms to the goal, and returns false if there were none. It skips the neighbors
 // of arms that it has moved, or else each arm in a row might have to wait for the one before it.
-fn add_wave(edit draft: Draft, goal: Goal, tactic: Tactic) -> Bool {
+fn add_wave(edit draft: Draft, aim: Aim, tactic: Tactic) -> Bool {
   var is_taken = List.filled(draft.layout.places.size, false)
   wave_start = draft.legs.size
   for arm in 0..draft.layout.places.size {
-    if is_taken[arm] or not is_pending(draft.layout, arm, goal) { continue }
-    if tactic.waits_its_turn and would_block_neighbor(draft.layout, arm, goal) { continue }
+    if is_taken[arm] or not draft.layout.is_pending(arm, aim.goal) { continue }
+    if tactic.waits_its_turn and would_block_neighbor(draft.layout, arm, aim.goal) { continue }
 
     start = draft.legs.size
-    if not attempt(edit draft, arm, goal, tactic) { continue }
+    if not attempt(edit draft, arm, aim, tactic) { continue }
     for leg in draft.legs[start..] {
       for hazard in draft.layout.hazards[leg.arm] { is_taken[hazard.neighbor.arm] = true }
     }
@@ -146,15 +133,16 @@ fn add_wave(edit draft: Draft, goal: Goal, tactic: Tactic) -> Bool {
   draft.legs.size > wave_start
 }
 
-fn attempt(edit draft: Draft, arm: ArmId, goal: Goal, tactic: Tactic) -> Bool {
+fn attempt(edit draft: Draft, arm: ArmId, aim: Aim, tactic: Tactic) -> Bool {
   match tactic {
-    :go_straight => go_straight(edit draft, arm, goal)
+    :go_straight => go_straight(edit draft, arm, aim.goal)
     :nudge | :nudge_out_of_turn =>
-      nudging.carry_out(edit draft, errand_for(draft, arm, goal), :in_one_go)
+      nudging.carry_out(edit draft, aim.errand_for(draft.layout, arm), :in_one_go)
     :nudge_stop_by_stop =>
-      nudging.carry_out(edit draft, errand_for(draft, arm, goal), :stop_by_stop)
-    :short_search => search.carry_out(edit draft, errand_for(draft, arm, goal), :short) is :found
-    :long_search => search.carry_out(edit draft, errand_for(draft, arm, goal), :long) is :found
+      nudging.carry_out(edit draft, aim.errand_for(draft.layout, arm), :stop_by_stop)
+    :short_search =>
+      search.carry_out(edit draft, aim.errand_for(draft.layout, arm), :short) is :found
+    :long_search => search.carry_out(edit draft, aim.errand_for(draft.layout, arm), :long) is :found
   }
 }
 
@@ -164,35 +152,11 @@ fn go_straight(edit draft: Draft, arm: ArmId, goal: Goal) -> Bool {
     and draft.try_send(arm, draft.layout.last_target(arm, goal))
 }
 
-// A homed arm stays homed wherever it goes, but a posed one has to return. So every errand leaves
-// fewer arms pending, and planning ends.
-fn errand_for(draft: Draft, arm: ArmId, goal: Goal) -> Errand {
-  var goals = List<Goal?>.filled(draft.layout.places.size, none)
-  for other in 0..goals.size {
-    if goal is :pose and draft.layout.has_arrived(other, :pose) { goals[other] = :pose }
-  }
-
-  for other in draft.promised {
-    if draft.layout.has_arrived(other, :pose) { goals[other] = :pose }
-  }
-
-  goals[arm] = goal
-  Errand { arm, goals }
-}
-
 fn would_block_neighbor(layout: Layout, arm: ArmId, goal: Goal) -> Bool {
   layout.hazards[arm].any(hazard => {
     neighbor = hazard.neighbor.arm
     hazard.own.has(layout.last_target(arm, goal))
-      and is_pending(layout, neighbor, goal)
+      and layout.is_pending(neighbor, goal)
       and layout.way_to(neighbor, goal).overlaps(hazard.neighbor.span)
   })
-}
-
-fn is_pending(layout: Layout, arm: ArmId, goal: Goal) -> Bool {
-  place = layout.places[arm]
-  layout.is_movable[arm] and match goal {
-    :switch => not place.is_homed
-    :pose => place.is_homed and not layout.has_arrived(arm, goal)
-  }
 }

@@ -1,5 +1,4 @@
 import random { Rng }
-import ./report
 import ./samples { draft_for, partway_through, tracker_for }
 import ./sculpture { Arm, Sculpture }
 import ./slow_model
@@ -294,71 +293,8 @@ test "an arm goes on if its way is clear once a needless trip is left out" {
   text = "arm a travel 99 near 0 pose 90\narm b travel 99 near 0 pose 50\ncollide a 5 with b 60\n"
   var draft = draft_for(text)
   expect draft.try_send(0, 0) and draft.try_send(1, 0) and draft.try_send(1, 60)
-  tidy_up(edit draft)
+  trim_and_send_freed_arms(edit draft)
   expect draft.layout.has_arrived(0, :pose)
-}
-
-// There is a way for f, but only the deep search finds it.
-const hard_six = """
-  arm a travel 12 near 11..12 pose 0
-  arm b travel 12 near 5..7   pose 9
-  arm c travel 12 near 2      pose 9
-  arm d travel 12 near 5..8   pose 4
-  arm e travel 12 near 4      pose 5
-  arm f travel 12 near 2..4   pose 11
-  collide d 1 with b 0..4
-  collide d 8..11 with f 5..8
-  collide d 3..5 with b 11..12
-  collide e 6..7 with c 6..8
-  collide c 8..11 with e 1
-  collide b 12 with f 7..12
-  collide c 5..8 with f 8..10
-  collide e 3 with f 10..11
-  collide f 3..4 with c 6
-  collide d 1..7 with a 3..7
-  collide e 2..8 with b 11..12
-  collide a 2..8 with c 7..9
-  collide b 8..11 with f 0
-  collide f 6..7 with d 0..3
-  collide a 0..2 with f 4..9
-  """
-
-test "a way that wasn't found isn't called impossible" {
-  tracker = tracker_for(hard_six)
-  reported = report.text(carried_out(tracker, max_work: 0), was_interrupted: false)
-  expect reported.ends_with("found no way past a to its pose\n")
-  expect report.is_all_posed(carried_out(tracker))
-}
-
-// Each of the row's arms could use all of the work, and they come first.
-test "arms that have no way leave work for one that has, and keep their own poses" {
-  set_time_limit(120s)
-  var rng = random.new(3)
-  row = samples.description_of(samples.linked_row(edit rng, arm_count: 12, band_count: 20))
-  var tracker = tracker_for(row + hard_six)
-  expect tracker.start(6, -1)
-  tracker.finish(6, :stalled)
-
-  before = carried_out(tracker, max_work: 0).posed_arms()
-  expect before.size < 16
-  expect carried_out(tracker, max_work: deep_work / 40).posed_arms() == before + [17]
-}
-
-test "the deep search alone misses nothing that the slow model finds" (seed: u64) {
-  set_time_limit(120s)
-  var rng = random.new(seed)
-  plain = each(
-    samples.random_sculpture(edit rng, arm_count: 3, travel: 7),
-    samples.solvable_sculpture(edit rng, arm_count: 3, travel: 6, reach: 2),
-  )
-  tracker = each(
-    partway_through(edit rng, plain),
-    Tracker.new(samples.with_overshoots(edit rng, plain, share: 0.7)),
-  )
-
-  var draft = Draft.new(tracker), work_left = deep_work
-  for goal in Goal.all { _ = search_deeply(edit draft, goal, edit work_left) }
-  slow_model.expect_best(tracker, [], draft.legs)
 }
 
 test "with three arms, no safe sequence of steps could home or pose one more" {

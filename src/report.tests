@@ -1,5 +1,7 @@
 import server/scenarios { CommandResult, run_command }
 import ./main { run_quietly, with_tool }
+import ./planner { carried_out }
+import ./samples { hard_six, tracker_for }
 import ./simulator { wake_with_troubles }
 
 pub fn expect_each_arm_once(tracker: Tracker) {
@@ -97,6 +99,13 @@ test "an arm can stall when its pose is as far as a motor can count" with scenar
     result = run_command("- -q", input: input)
     expect result.exit_code == 1 and result.stdout.contains("b  at 0  can't get past a to its pose")
   })
+}
+
+test "a way that wasn't found isn't called impossible" {
+  tracker = tracker_for(hard_six)
+  reported = text(carried_out(tracker, max_work: 0), was_interrupted: false)
+  expect reported.ends_with("found no way past a to its pose\n")
+  expect is_all_posed(carried_out(tracker))
 }
 
 // A healthy neighbor might have stepped aside, in some way that the planner didn't find.

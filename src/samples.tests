@@ -198,3 +198,28 @@ pub fn partway_through(edit rng: Rng, sculpture: Sculpture) -> Tracker {
 
   tracker
 }
+
+// There is a way for f, but only the deep search finds it.
+pub const hard_six = """
+  arm a travel 12 near 11..12 pose 0
+  arm b travel 12 near 5..7   pose 9
+  arm c travel 12 near 2      pose 9
+  arm d travel 12 near 5..8   pose 4
+  arm e travel 12 near 4      pose 5
+  arm f travel 12 near 2..4   pose 11
+  collide d 1 with b 0..4
+  collide d 8..11 with f 5..8
+  collide d 3..5 with b 11..12
+  collide e 6..7 with c 6..8
+  collide c 8..11 with e 1
+  collide b 12 with f 7..12
+  collide c 5..8 with f 8..10
+  collide e 3 with f 10..11
+  collide f 3..4 with c 6
+  collide d 1..7 with a 3..7
+  collide e 2..8 with b 11..12
+  collide a 2..8 with c 7..9
+  collide b 8..11 with f 0
+  collide f 6..7 with d 0..3
+  collide a 0..2 with f 4..9
+  """
