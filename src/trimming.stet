@@ -82,39 +82,66 @@ fn Trimmer.shorter_route(self) -> Route? {
   if is_shorter { route } else { none }
 }
 
-// Looks for somewhere to wait that's short of the first visit, from which the arm can go straight
-// on to one of the later ones.
+// The first of the visits ends the trip that's to be cut. This looks for somewhere short of it
+// where the arm can wait, while it skips that visit and as few more as it takes.
 fn Trimmer.shortcut(self, from: Place, rest: [Visit]) -> Shortcut? {
+  skippable = @skippable(from, rest)
+  if skippable.is_empty() { return none }  // The trip itself homes or poses the arm.
+
   trip = rest[0]
-  if rest.size == 1 and @ends_posed { return none }
-
   var waits = @places_short_of(from, trip.range.low)
-  for at, skipped in rest {
-    if skipped.range.low == 0 and not from.is_homed { return none }
+  for at, skipped in skippable {
+    later = rest[at + 1..]
+    @keep_safe_waits(edit waits, skipped, next: later.first())
+    if waits.is_empty() { return none }  // To skip more, the arm would have to wait even longer.
 
-    next = rest.get(at + 1)
-    closed = @closed_zones(skipped.turn, next?.turn else Size.largest())
-    waits.retain(wait => is_clear(wait.range, closed))
-    nearest = try waits.first()
-    rejoined = next else {
-      if @ends_posed { return none }
-      return Shortcut { replaced: rest.size, visits: visits_to(from, nearest, trip.turn) }
+    // With no visit left to go on to, the arm stays at the nearest wait for good.
+    if later.is_empty() {
+      return Shortcut { replaced: rest.size, visits: visits_to(from, waits[0], trip.turn) }
     }
 
-    closed_then = @closed_zones(rejoined.turn, rejoined.turn)
-    must_line_up = @ends_posed and from.is_homed and only_goes_down(rest[at + 1..])
-    ways = waits.filter_map(wait => {
-      onward = try @way_on(wait, rejoined, closed_then, must_line_up)
-
-      // An overshoot isn't a trip to make room, so it isn't put off.
-      if onward.size > 1 and trip.range.low == @top() { return none }
-      visits_to(from, wait, trip.turn) + onward
-    })
-
-    if ways.min_by(way => way.size) is some(visits) { return Shortcut { replaced: at + 2, visits } }
+    if @rejoin(from, trip, waits, later) is some(visits) {
+      return Shortcut { replaced: at + 2, visits }  // Those skipped, and the one that's rejoined.
+    }
   }
 
-  none
+  none  // No wait has a clear way back onto the route.
+}
+
+// The visits before the one that homes the arm, or that leaves it posed at the end.
+fn Trimmer.skippable(self, from: Place, rest: [Visit]) -> [Visit] {
+  if not from.is_homed and rest.find_where(visit => visit.range.low == 0) is some(homing) {
+    return rest[..homing]
+  }
+
+  if @ends_posed { rest[..rest.size - 1] } else { rest }
+}
+
+// Keeps the waits that no neighbor comes near from the skipped visit to the next, or to the end.
+fn Trimmer.keep_safe_waits(self, edit waits: List<Place>, skipped: Visit, next: Visit?) {
+  closed = @closed_zones(skipped.turn, next?.turn else Size.largest())
+  waits.retain(wait => is_clear(wait.range, closed))
+}
+
+// The fewest visits that take the arm to one of the waits in place of its trip, and from there to
+// the first of the later visits. Returns none if no such way is clear.
+fn Trimmer.rejoin(self, from: Place, trip: Visit, waits: [Place], later: [Visit]) -> List<Visit>? {
+  rejoined = later[0]
+  closed = @closed_zones(rejoined.turn, rejoined.turn)
+  must_line_up = @ends_posed and from.is_homed and only_goes_down(later)
+  ways = waits.filter_map(wait => {
+    onward = try @way_on(wait, rejoined, closed, must_line_up)
+    if @puts_off_overshoot(trip, onward) { return none }
+    visits_to(from, wait, trip.turn) + onward
+  })
+
+  ways.min_by(way => way.size)
+}
+
+// An overshoot isn't a trip to make room, so it isn't skipped just to be made later. A way onward
+// only has a second visit if it goes by the top of the overshoot.
+fn Trimmer.puts_off_overshoot(self, trip: Visit, onward: [Visit]) -> Bool {
+  onward.size > 1 and trip.range.low == @top()
 }
 
 // Where the arm is, and then its stops on the way to the target, with the nearest first.
