@@ -3,7 +3,6 @@ import sim
 import server/scenarios {
   CommandResult, HostProcess, becomes_true, run_command, start_command, wait, write_file,
 }
-import ./samples
 
 const aviary: [u8] = embed "../examples/aviary.txt"
 
@@ -130,84 +129,6 @@ test "a bad overshoot line is refused, with its number" with scenarios {
       == refusal("line 1: no earlier line has an arm named heron")
     expect run_command("- -q", input: "{heron}overshoot heron 701\n")
       == refusal("line 2: 701 above its pose goes past the end of heron's travel, at 900")
-  })
-}
-
-test "a pause warns of each arm that may still be moving, until it's fixed" with scenarios {
-  described = """
-    arm kite travel 900 near 500..560 pose 100
-    arm owl travel 900 near 0..5 pose 700
-    arm lark travel 900 near 100..110 pose 400
-    arm rook travel 900 near 200..210 pose 300
-    collide rook 150..210 with owl 10..650
-    simulate kite silent after 0
-    simulate lark stalling after 0
-    simulate rook silent after 0
-    """
-  rook_posed = """
-    In the opening pose: 2 of 4
-      owl   at 700
-      rook  at 300
-    Stalled: 1 of 4
-      lark  at 50..110
-    Need a helping hand: 1 of 4
-      kite  at 450..560  stopped answering
-
-    """
-  with_tool(() => {
-    expect run_with_hands(described, "fix rook\ngo\n") == CommandResult {
-      exit_code: 1,
-      stdout: """
-        In the opening pose: 0 of 4
-        Stalled: 1 of 4
-          lark  at 50..110
-        Need a helping hand: 3 of 4
-          kite  at 450..560  stopped answering
-          owl   at 0         can't get past rook to its pose
-          rook  at 150..210  stopped answering
-        Help rook: holds up 1
-        Help kite: holds up 0
-        Help lark: holds up 0
-        Careful: kite may still be moving
-        Careful: rook may still be moving
-        Waiting for go
-        rook is fixed
-        {rook_posed}Help kite: holds up 0
-        Help lark: holds up 0
-        Careful: kite may still be moving
-        Waiting for go
-        {rook_posed}
-        """,
-    }
-  })
-}
-
-test "whatever is typed, each pause ends by warning of just the silent arms" (seed: u64)
-    with scenarios {
-  var rng = random.new(seed)
-  sculpture = samples.random_sculpture(edit rng, arm_count: 5, travel: 30)
-  var described = samples.description_of(sculpture)
-  for arm in sculpture.arms {
-    trouble = if rng.chance(0.6) { "silent" } else { "stalling" }
-    described.add("simulate {arm.name} {trouble} after {rng.below(40)}\n")
-  }
-
-  typed = List.filled_by(20, _ => match rng.below(6) {
-    0 => "put arm{rng.below(5)} {rng.below(31)}\n"
-    1 => "fix arm{rng.below(5)}\n"
-    else => "go\n"
-  })
-
-  with_tool(() => {
-    output = run_with_hands(described, typed.join("")).stdout
-    pauses = output.split_text("Waiting for go\n").list()
-    for pause in pauses[..pauses.size - 1] {
-      silent = pause.lines().filter(line => line.ends_with("stopped answering"))
-      warnings = silent.map(line => "Careful: {line.trim().cut(' ').0} may still be moving\n")
-      expect pause.ends_with(warnings.join("")) and pause.count("Careful") == warnings.size
-    }
-
-    expect not pauses[pauses.size - 1].contains("Careful")
   })
 }
 

@@ -3,12 +3,10 @@ import io
 import system
 import tasks
 import ./conductor { Stride }
-import ./holdups
-import ./layout { Layout }
 import ./motors { Motors, Speed }
 import ./pause { Pause }
+import ./pause_text
 import ./report
-import ./sculpture { ArmId }
 import ./simulator { Rig }
 import ./tracker { Tracker }
 import ./waking
@@ -90,8 +88,7 @@ fn wait_for_go(take known: Tracker, edit lines_read: Int) -> Next {
 
   claim before next_line() { next_line.calls.size == Pause.hear.calls.size }
 
-  reported = report.text(known, was_interrupted: false)
-  say("{reported}{holdups.text(known)}{warnings(known)}Waiting for go\n")
+  say(pause_text.opening(known))
 
   var pause = Pause.new(known)
   while next_line() is some(line) {
@@ -105,11 +102,11 @@ fn wait_for_go(take known: Tracker, edit lines_read: Int) -> Next {
       none => {}
       some(:put(arm, range)) => {
         Rig.put(arm, range)
-        say(whereabouts(pause.tracker, arm))
+        say(pause_text.answer_to_put(pause.tracker, arm))
       }
       some(:fix(arm)) => {
         Rig.fix(arm)
-        say("{pause.tracker.sculpture.arms[arm].name} is fixed\n")
+        say(pause_text.answer_to_fix(pause.tracker, arm))
       }
       some(:go) => return :carry_on(pause.end())
     }
@@ -117,24 +114,6 @@ fn wait_for_go(take known: Tracker, edit lines_read: Int) -> Next {
 
   stop: Stop = if pause.was_helped { :after_help } else { :in_pause }
   :end(Ending { tracker: pause.end(), stop })
-}
-
-// A motor that stopped answering may not have finished its move.
-fn warnings(tracker: Tracker) -> Text {
-  var text = ""
-  for arm, track in tracker.tracks {
-    if track.state is :faulty(:silent) {
-      text.add("Careful: {tracker.sculpture.arms[arm].name} may still be moving\n")
-    }
-  }
-
-  text
-}
-
-fn whereabouts(tracker: Tracker, arm: ArmId) -> Text {
-  place = "{tracker.sculpture.arms[arm].name} is at {tracker.tracks[arm].range}"
-  reason = report.touching(Layout.new(tracker), arm) else return "{place}\n"
-  "{place}, and {reason.text}\n"
 }
 
 // Returns none at the end of the input, or after a signal. It doesn't read ahead.

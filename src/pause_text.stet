@@ -1,12 +1,28 @@
-// Tells the sculptor which arm to go to first.
+// Words what a pause prints on standard output. No arm may be moving.
 import ./layout { Layout }
 import ./report
 import ./sculpture { ArmId }
 import ./tracker { Tracker }
 
+// What a pause begins with.
+pub fn opening(tracker: Tracker) -> Text {
+  reported = report.text(tracker, was_interrupted: false)
+  "{reported}{help_lines(tracker)}{careful_lines(tracker)}Waiting for go\n"
+}
+
+pub fn answer_to_put(tracker: Tracker, arm: ArmId) -> Text {
+  place = "{tracker.sculpture.arms[arm].name} is at {tracker.tracks[arm].range}"
+  reason = report.touching(Layout.new(tracker), arm) else return "{place}\n"
+  "{place}, and {reason.text}\n"
+}
+
+pub fn answer_to_fix(tracker: Tracker, arm: ArmId) -> Text {
+  "{tracker.sculpture.arms[arm].name} is fixed\n"
+}
+
 // Has a line for each arm that has failed or might be touching, with the one that holds up the most
-// arms first. None of them may be moving.
-pub fn text(tracker: Tracker) -> Text {
+// arms first.
+fn help_lines(tracker: Tracker) -> Text {
   layout = Layout.new(tracker)
   var to_help = List<ArmId>(), named_by = List.filled(tracker.tracks.size, List<ArmId>())
   for id, track in tracker.tracks {
@@ -38,4 +54,16 @@ fn count_held_up(named_by: [List<ArmId>], arm: ArmId) -> Int {
   }
 
   count
+}
+
+// A motor that stopped answering may not have finished its move.
+fn careful_lines(tracker: Tracker) -> Text {
+  var text = ""
+  for arm, track in tracker.tracks {
+    if track.state is :faulty(:silent) {
+      text.add("Careful: {tracker.sculpture.arms[arm].name} may still be moving\n")
+    }
+  }
+
+  text
 }
