@@ -148,12 +148,7 @@ fn main() -> u8 {
 
   if received is some(signal) { Signals.exit_with_signal(signal) }
 
-  was_interrupted = match ending.stop {
-    :after_moves => received is not none
-    :in_pause => false
-    :after_help => true
-  }
-
+  was_interrupted = ending.was_interrupted(had_signal: received is not none)
   write_last_report(ending.tracker, was_interrupted) catch e { return report_lost(e) }
   if report.is_all_posed(ending.tracker) { 0 } else { exit_not_all_posed }
 }

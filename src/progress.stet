@@ -1,6 +1,7 @@
 // Tells the sculptor what the arms are doing while they wake.
 import io
 import ./conductor { Event }
+import ./report
 import ./sculpture { ArmId }
 
 pub port Progress {
@@ -25,8 +26,6 @@ fn describe(event: Event) -> Text {
     :made_room(range) => "moved to {range} to make room"
     :overshot(top) => "overshot to {top}"
     :reached_pose => "reached its pose"
-    :failed(:stalled) => "stalled"
-    :failed(:silent) => "stopped answering"
-    :failed(:lost) => "wasn't where it was thought to be"
+    :failed(fault) => report.words_for(fault)
   }
 }

@@ -2,12 +2,19 @@
 import unicode
 import ./layout { Goal, Layout }
 import ./sculpture { Arm, ArmId }
-import ./tracker { Track, Tracker, came_down, fits_trail, peak_tells_the_descent }
+import ./tracker { Fault, Track, Tracker, came_down, fits_trail, peak_tells_the_descent }
 
 pub table Outcome | heading: Str {
   posed           | "In the opening pose"
   stalled         | "Stalled"
   needs_a_hand    | "Need a helping hand"
+}
+
+// What's said of an arm that has failed, here and in the commentary.
+pub table words_for(fault: Fault) -> Str {
+  :stalled => "stalled"
+  :silent  => "stopped answering"
+  :lost    => "wasn't where it was thought to be"
 }
 
 // Why an arm needs a hand, and the arms that this names.
@@ -67,8 +74,7 @@ pub fn reason_for(tracker: Tracker, layout: Layout, id: ArmId, was_interrupted: 
   track = tracker.tracks[id]
   arm = tracker.sculpture.arms[id]
   if outcome_of(track, arm) is not :needs_a_hand { return none }
-  if track.state is :faulty(:silent) { return Reason { text: "stopped answering" } }
-  if track.state is :faulty(:lost) { return Reason { text: "wasn't where it was thought to be" } }
+  if track.state is :faulty(fault) { return Reason { text: words_for(fault) } }
   if touching(layout, id) is some(reason) { return reason }
   if was_interrupted { return Reason { text: "was interrupted" } }
 

@@ -19,6 +19,16 @@ pub type Stop =
 
 pub data Ending { tracker: Tracker, stop: Stop }
 
+// Whether the run ended while the arms might still have got further. The report then can't blame
+// their neighbors, and says that they were interrupted.
+pub fn Ending.was_interrupted(self, had_signal: Bool) -> Bool {
+  match @stop {
+    :after_moves => had_signal
+    :in_pause => false   // Nothing more could be done, and nothing has changed since.
+    :after_help => true  // The help may have cleared a way, and no plan has been made since.
+  }
+}
+
 type Next = carry_on(Tracker) | end(Ending)
 
 // Fails if a pause's output can't be written.
