@@ -20,8 +20,8 @@ None.
    while it's making room, it gets its pose back before any other arm, if a way is found. An arm
    that no pause has reported as posed has no such promise. If its overshoot has become blocked
    since it made it, it may still be nudged, from its pose so that another can find its switch, or
-   on its way down, and may not get back until the neighbor in its way is helped. But the deep search
-   takes no arm's pose away.
+   on its way down, and may not get back until the neighbor in its way is helped. But the deep
+   search takes no arm's pose away.
 7. Arms that can't collide move at the same time, and a neighbor that can step aside is nudged,
    unless that would break rule 6.
 8. The run always ends, or with `--hands` pauses for me, and each report names every arm once.
