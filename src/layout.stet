@@ -124,33 +124,28 @@ pub fn Layout.room(self, arm: ArmId, places: [Place]) -> Room {
 // overshoot, and just outside each end of each of its zones. Anywhere else, it's in the way at
 // least as much as at one of these.
 pub fn Layout.stops(self, arm: ArmId) -> List<Position> {
-  @stops_where(arm, @places[arm], _ => true)
+  @stops_within(arm, @places[arm], 0, @sculpture.arms[arm].travel)
 }
 
 // The stops that an arm would pass on its way from a place to a target, with the nearest first.
 pub fn Layout.stops_on_the_way(self, arm: ArmId, from: Place, target: Position) -> List<Position> {
   here = from.range.low
-  stops = @stops_where(arm, from, stop => min(here, target) < stop < max(here, target))
+  stops = @stops_within(arm, from, min(here, target) + 1, max(here, target) - 1)
   if target < here { stops.reversed() } else { stops }
 }
 
-fn Layout.stops_where(
-  self,
-  arm: ArmId,
-  place: Place,
-  keep: fn(Position) -> Bool,
-) -> List<Position> {
+fn Layout.stops_within(self, arm: ArmId, place: Place, low: Int, high: Int) -> List<Position> {
   width = place.range.high - place.range.low
-  highest = @sculpture.arms[arm].travel - width
+  highest = min(high, @sculpture.arms[arm].travel - width)
 
-  var stops: List<Position> = if keep(0) { [0] } else { [] }
+  var stops: List<Position> = if low == 0 { [0] } else { [] }
   for stop in [@sculpture.arms[arm].pose, @sculpture.arms[arm].top()] {
-    if place.is_homed and stop <= highest and keep(stop) { stops.push(stop) }
+    if place.is_homed and low <= stop <= highest { stops.push(stop) }
   }
 
   for hazard in @hazards[arm] {
     for stop in [hazard.own.low - 1 - width, hazard.own.high + 1] {
-      if 0 < stop <= highest and keep(stop) { stops.push(stop) }
+      if low <= stop <= highest { stops.push(stop) }
     }
   }
 
